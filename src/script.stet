@@ -1,0 +1,77 @@
+// A game's dialogue: what each passage needs the player to know, and what it teaches.
+import unicode
+
+pub type TopicId = Size    // A position in `Script.topics`.
+pub type PassageId = Size  // A position in `Script.passages`.
+
+pub data Topic {
+  name: Text,  // As it was first spelled.
+  needed_by: List<PassageId> = [],
+}
+
+pub data Highlight { topic: TopicId, wording: Text, line: Int }
+
+pub type Origin = opening_scene | reply(character: Text, line: Int)
+
+pub data Passage { origin: Origin, needs: List<TopicId>, highlights: List<Highlight> }
+
+pub type Script {
+  pub readonly topics: List<Topic> = [],
+  pub readonly passages: List<Passage> = [],
+  topic_by_key: Map<Text, TopicId> = Map(),
+}
+  claim every _, topic in @topic_by_key { topic < @topics.size }
+  claim every passage in @passages {
+    every highlight in passage.highlights { highlight.topic < @topics.size }
+  }
+  claim every id, passage in @passages {
+    every need in passage.needs { need < @topics.size and @topics[need].needed_by.has(id) }
+  }
+
+pub fn Script.new() -> Script { Script {} }
+
+// Returns the topic with this name, and adds it if it's new. Case and spacing don't matter. Accents
+// do, since "papa" isn't "papá".
+pub fn Script.topic_named(edit self, name: Str) -> TopicId {
+  spelling = unicode.words(name).join(" ")
+  key = unicode.name_key(spelling)
+  if @topic_by_key.get(key) is some(topic) { return topic }
+
+  @topic_by_key[key] = @topics.size
+  @topics.push(Topic { name: spelling })
+  @topics.size - 1
+}
+
+pub fn Script.add(edit self, take passage: Passage) {
+  require every need in passage.needs { need < @topics.size }
+  require every highlight in passage.highlights { highlight.topic < @topics.size }
+
+  for at, need in passage.needs {
+    invariant every id, earlier in @passages {
+      every topic in earlier.needs { @topics[topic].needed_by.has(id) }
+    }
+
+    invariant every topic in passage.needs[..at] { @topics[topic].needed_by.has(@passages.size) }
+
+    @topics[need].needed_by.push(@passages.size)
+  }
+
+  @passages.push(passage)
+}
+
+pub fn Passage.teaches(self, topic: TopicId) -> Bool {
+  @highlights.any(highlight => highlight.topic == topic)
+}
+
+test "a topic's case, spacing and Unicode form don't matter" {
+  var script = Script()
+  topic = script.topic_named(" Doña  Rosa ")
+  expect script.topic_named(each("DOÑA ROSA", "don\u{303}a rosa", "doña\u{a0}\trosa")) == topic
+  expect script.topics == [Topic { name: "Doña Rosa" }]
+}
+
+test "a topic's accents matter" {
+  var script = Script()
+  potato = script.topic_named("papa")
+  expect script.topic_named("papá") != potato
+}
