@@ -1,0 +1,106 @@
+// Reads a script's text. README.md describes the format.
+import unicode
+import ./brackets
+import ./script { Highlight, Passage, Script, TopicId }
+
+// A mark with one of these faults stays ordinary text.
+pub table MarkFault | message: Str {
+  unclosed          | "this [ is never closed"
+  unopened          | "this ] closes nothing"
+  blank             | "this highlight has a blank wording or topic"
+  extra_bar         | "this highlight has more than one |"
+}
+
+// A script with one of these faults is refused, since a guess could give a wrong trail.
+pub table LineFault | message: Str {
+  not_utf8          | "this isn't UTF-8 text"
+  no_colon          | "a heading needs a colon, as in `> Rosa: faro`"
+  no_character      | "the heading names no character"
+  blank_topic       | "the heading is missing a topic"
+  mark_in_heading   | "a heading's topics are written without [, ] or |"
+}
+
+// Lines and columns count from 1, and columns count characters.
+pub data BrokenMark { line: Int, column: Int, fault: MarkFault }
+pub data BadLine { line: Int, fault: LineFault }
+pub data BadScript { lines: List<BadLine> }
+
+pub data Parsed { script: Script, broken_marks: List<BrokenMark> = [] }
+
+type Parser { parsed: Parsed, passage: Passage }
+
+pub fn parse(input: [u8]) -> Parsed {
+  var parser = Parser {
+    parsed: Parsed { script: Script() },
+    passage: Passage { origin: :opening_scene, needs: [], highlights: [] },
+  }
+
+  var bad_lines = List<BadLine>()
+  without_byte_order_mark = input.strip_prefix("\u{feff}") else input
+  for index, bytes in without_byte_order_mark.split('\n').list() {
+    line = index + 1
+    parser.read_line(bytes, line) catch fault { bad_lines.push(BadLine { line, fault }) }
+  }
+
+  if not bad_lines.is_empty() { fail BadScript { lines: bad_lines } }
+  parser.parsed.script.add(parser.passage)
+  parser.parsed
+}
+
+fn Parser.read_line(edit self, bytes: [u8], line: Int) {
+  text = bytes.utf8() else fail LineFault.not_utf8
+  trimmed = unicode.trim(text)
+  if trimmed.strip_prefix(">") is some(heading) {
+    @start_reply(heading, line)
+  } else if not trimmed.starts_with("#") {
+    @read_dialogue(text, line)
+  }
+}
+
+fn Parser.start_reply(edit self, heading: Str, line: Int) {
+  (before, some(topics)) = heading.cut(':') else fail LineFault.no_colon
+  character = unicode.words(before).join(" ")
+  if character.is_empty() { fail LineFault.no_character }
+  if topics.bytes.any(byte => byte is '[' | ']' | '|') { fail LineFault.mark_in_heading }
+
+  var needs = Set<TopicId>()
+  for name in topics.split('+') {
+    if unicode.trim(name).is_empty() { fail LineFault.blank_topic }
+    needs.add(@parsed.script.topic_named(name))
+  }
+
+  reply = Passage { origin: :reply(character, line), needs: needs.keys(), highlights: [] }
+  @parsed.script.add(replace(edit @passage, reply))
+}
+
+fn Parser.read_dialogue(edit self, text: Str, line: Int) {
+  found = brackets.pair_up(text)
+  var faults = found.unclosed.map(at => (at, MarkFault.unclosed))
+    + found.unopened.map(at => (at, MarkFault.unopened))
+
+  for pair in found.pairs {
+    (wording, name) = split_mark(text[pair.open + 1..pair.close]) catch fault {
+      faults.push((pair.open, fault))
+      continue
+    }
+
+    @passage.highlights.push(Highlight { topic: @parsed.script.topic_named(name), wording, line })
+  }
+
+  var column = 1, counted = 0
+  for (at, fault) in faults.sorted_by(entry => entry.0) {
+    column += text[counted..at].char_count()
+    counted = at
+    @parsed.broken_marks.push(BrokenMark { line, column, fault })
+  }
+}
+
+// Returns the wording and the topic's name from the inside of `[wording|topic]` or `[topic]`.
+fn split_mark(inside: Str) -> (Text, Str) {
+  (shown, hidden) = inside.cut('|')
+  wording = unicode.words(shown).join(" ")
+  name = unicode.trim(hidden else shown)
+  if name.has('|') { fail MarkFault.extra_bar }
+  if wording.is_empty() or name.is_empty() { fail MarkFault.blank }
+  (wording, name)
+}

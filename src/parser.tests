@@ -1,0 +1,73 @@
+fn topic_names(text: Str) -> List<Text> { parse(text).script.topics.map(topic => topic.name) }
+
+test "a script is an opening scene and then replies" {
+  lines = [
+    "El [faro].",
+    "",
+    "# [nota]",
+    " > Doña Rosa : FARO + llave + faro",
+    "Ve con [él|farero].",
+  ]
+  parsed = parse(each("", "\u{feff}") + lines.join(each("\n", "\r\n")))
+  expect parsed.broken_marks.is_empty()
+  expect parsed.script.topics.map(topic => topic.name) == ["faro", "llave", "farero"]
+  expect parsed.script.passages == [
+    Passage {
+      origin: :opening_scene,
+      needs: [],
+      highlights: [Highlight { topic: 0, wording: "faro", line: 1 }],
+    },
+    Passage {
+      origin: :reply("Doña Rosa", 4),
+      needs: [0, 1],
+      highlights: [Highlight { topic: 2, wording: "él", line: 5 }],
+    },
+  ]
+}
+
+test "a byte order mark doesn't hide a comment" {
+  expect topic_names("\u{feff}# [nota]").is_empty()
+}
+
+test "an unclosed highlight isn't closed by a later line" {
+  parsed = parse("Hola.\n¿Y el [faro\nviejo]?")
+  expect parsed.script.topics.is_empty()
+  expect parsed.broken_marks == [
+    BrokenMark { line: 2, column: 7, fault: :unclosed },
+    BrokenMark { line: 3, column: 6, fault: :unopened },
+  ]
+}
+
+test "an unclosed highlight doesn't spoil the next one" {
+  expect topic_names("el [faro y la [llave]") == ["llave"]
+  expect topic_names("[el viejo|farero y la [llave]") == ["llave"]
+}
+
+test "a blank or ambiguous mark is reported and teaches nothing" {
+  parsed = parse("[] [a| ] [|a] [a|b|c] [")
+  expect parsed.script.topics.is_empty()
+  expect parsed.broken_marks.map(mark => (mark.column, mark.fault))
+    == [(1, :blank), (4, :blank), (10, :blank), (15, :extra_bar), (23, :unclosed)]
+}
+
+test "a backslash makes punctuation ordinary" {
+  text = each(`\[ríe\] [faro]`, `\# [faro]`, `\> [faro]`)
+  expect topic_names(text) == ["faro"]
+  expect parse(text).broken_marks.is_empty()
+}
+
+test "every bad line is refused at once" {
+  latin_1: List<u8> = ['a', 0xf1, 'o']
+  input = concat(["> Rosa faro\n> : faro\n> Rosa:\n> Rosa: a +\n> Rosa: [a]\n", latin_1])
+  expected: List<BadLine> = [
+    BadLine { line: 1, fault: :no_colon },
+    BadLine { line: 2, fault: :no_character },
+    BadLine { line: 3, fault: :blank_topic },
+    BadLine { line: 4, fault: :blank_topic },
+    BadLine { line: 5, fault: :mark_in_heading },
+    BadLine { line: 6, fault: :not_utf8 },
+  ]
+  var refused = List<BadLine>()
+  _ = parse(input) catch bad { refused = bad.lines }
+  expect refused == expected
+}
