@@ -24,6 +24,9 @@ pub type Script {
   claim every passage in @passages {
     every highlight in passage.highlights { highlight.topic < @topics.size }
   }
+  claim every topic in @topics {
+    every id in topic.needed_by { id < @passages.size }
+  }
   claim every id, passage in @passages {
     every need in passage.needs { need < @topics.size and @topics[need].needed_by.has(id) }
   }
@@ -47,6 +50,10 @@ pub fn Script.add(edit self, take passage: Passage) {
   require every highlight in passage.highlights { highlight.topic < @topics.size }
 
   for at, need in passage.needs {
+    invariant every topic in @topics {
+      every id in topic.needed_by { id <= @passages.size }
+    }
+
     invariant every id, earlier in @passages {
       every topic in earlier.needs { @topics[topic].needed_by.has(id) }
     }

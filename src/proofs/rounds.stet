@@ -1,0 +1,71 @@
+// What holds between the steps of `play`.
+part of rounds
+
+// The passage can be heard in this round, and hasn't been.
+spec fn is_due(script: Script, progress: Progress, id: Int, round: Int) -> Bool {
+  fits(script, progress)
+    and 0 <= id < script.passages.size
+    and progress.heard_in[id] is none
+    and is_ready(progress.lessons, script.passages[id], round)
+}
+
+spec fn is_settled_before(script: Script, progress: Progress, round: Int) -> Bool {
+  round >= 0
+    and is_earned(script, progress)
+    and is_prompt(script, progress)
+    and every id in 0..script.passages.size {
+      round == 0 or not is_due(script, progress, id, round - 1)
+    }
+}
+
+spec fn all_learned_before(lessons: [Lesson?], round: Int) -> Bool {
+  every learned in lessons {
+    if learned is some(lesson) { lesson.round < round }
+  }
+}
+
+spec fn covers_round(
+  script: Script,
+  progress: Progress,
+  candidates: [PassageId],
+  round: Int,
+) -> Bool {
+  every id in 0..script.passages.size {
+    if is_due(script, progress, id, round) { candidates.has(id) }
+  }
+}
+
+spec fn starts_round(
+  script: Script,
+  progress: Progress,
+  candidates: [PassageId],
+  round: Int,
+) -> Bool {
+  is_settled_before(script, progress, round)
+    and all_learned_before(progress.lessons, round)
+    and covers_round(script, progress, candidates, round)
+    and every id in candidates { id < script.passages.size }
+}
+
+// `next` has every reply that needs a topic from this round.
+spec fn has_queued(script: Script, lessons: [Lesson?], next: Set<PassageId>, round: Int) -> Bool {
+  lessons.size == script.topics.size
+    and (every id in next { id < script.passages.size })
+    and every topic, learned in lessons {
+      if learned is some(lesson) and lesson.round == round {
+        every id in script.topics[topic].needed_by { next.has(id) }
+      }
+    }
+}
+
+spec fn is_in_round(script: Script, progress: Progress, next: Set<PassageId>, round: Int) -> Bool {
+  is_settled_before(script, progress, round)
+    and all_learned_before(progress.lessons, round + 1)
+    and has_queued(script, progress.lessons, next, round)
+}
+
+spec fn only_adds(before: [Lesson?], after: [Lesson?], lesson: Lesson) -> Bool {
+  after.size == before.size and every topic in 0..before.size {
+    after[topic] == before[topic] or (before[topic] is none and after[topic] == lesson)
+  }
+}

@@ -1,0 +1,34 @@
+import ./games { Game, Word }
+import ./parser
+
+fn played(text: Str) -> Progress { play(parser.parse(text).script) }
+
+test "a reply waits for the last of its topics, wherever it stands in the script" {
+  expect played("[a]\n> X: a + c\n> Y: b\n[c]\n> Z: a\n[b]").heard_in == [0, 3, 2, 1]
+}
+
+test "replies can't unlock themselves or each other" {
+  expect played("[a]\n> X: b\n[c]\n> Y: c\n[b]\n> Z: a + d\n[d]").heard_in == [0, none, none, none]
+}
+
+test "a hidden topic is learned, and its wording isn't" {
+  expect played("[el viejo|farero]\n> X: farero\n> Y: el viejo").heard_in == [0, 1, none]
+}
+
+test "neither an unclosed highlight nor a mention unlocks anything" {
+  expect played(each("[faro", "faro", "[luz|faro", "") + "\n> X: faro").heard_in == [0, none]
+}
+
+test "the first reply in the script wins a tie" {
+  expect played("[a] [b]\n> X: b\n[c]\n> Y: a\n[c]").lessons[2] == Lesson { passage: 1, round: 1 }
+}
+
+test "topics are learned in the same rounds as by the slow player" (game: Game) {
+  parsed = parser.parse(game.text())
+  progress = play(parsed.script)
+  expected = game.rounds()
+  for id, topic in parsed.script.topics {
+    word = Word.from_name(topic.name) else panic("a game's topics are Words")
+    expect progress.lessons[id]?.round == expected.get(word)
+  }
+}
