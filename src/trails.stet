@@ -1,0 +1,80 @@
+// Finds the passages that a player has to hear, in order, to learn a topic.
+import ./rounds { Lesson, Progress }
+import ./script { PassageId, Script, TopicId }
+
+// Whether the earlier steps teach all that each step needs.
+pub spec fn works(script: Script, trail: [Lesson]) -> Bool {
+  (every step in trail { step.passage < script.passages.size }) and every at, step in trail {
+    every need in script.passages[step.passage].needs {
+      any earlier in 0..at { script.passages[trail[earlier].passage].teaches(need) }
+    }
+  }
+}
+
+// Returns none if the topic can never be learned.
+pub fn trail_to(script: Script, progress: Progress, topic: TopicId) -> List<Lesson>? {
+  proved require rounds.is_earned(script, progress)
+  require topic < script.topics.size
+  claim (result is not none) == progress.knows(topic)
+  claim if result is some(trail) {
+    works(script, trail)
+      and trail.last() is some(last)
+      and script.passages[last.passage].teaches(topic)
+  }
+
+  goal = try progress.lessons[topic]
+  leading_to(script, progress, goal).sorted_by(lesson => (lesson.round, lesson.passage))
+}
+
+// Returns the goal and every lesson that it rests on, each once.
+fn leading_to(script: Script, progress: Progress, goal: Lesson) -> List<Lesson> {
+  proved require rounds.is_earned(script, progress), was_heard(progress, goal)
+  claim result.has(goal)
+  claim every step in result {
+    was_heard(progress, step) and (step == goal or step.round < goal.round)
+  }
+
+  claim every step in result { is_supported(script, progress, step, result) }
+
+  var found: List<Lesson> = [goal], seen = Set<Lesson>(), done = 0
+  while done < found.size {
+    invariant 0 <= done <= found.size and found.has(goal)
+    invariant every step in seen { found.has(step) }
+    invariant every step in found {
+      was_heard(progress, step) and (step == goal or step.round < goal.round)
+    }
+
+    invariant every at in 0..done { is_supported(script, progress, found[at], found) }
+
+    needs = script.passages[found[done].passage].needs
+    spec before = found
+    for at, need in needs {
+      invariant before.is_prefix_of(found)
+      invariant every step in seen { found.has(step) }
+      invariant every step in found {
+        was_heard(progress, step) and (step == goal or step.round < goal.round)
+      }
+
+      invariant every met in needs[..at] { progress.lessons[met] is some(step) and found.has(step) }
+
+      lesson = progress.lessons[need] else panic("a heard passage's needs are known")
+      if seen.add(lesson) { found.push(lesson) }
+    }
+
+    done += 1
+  }
+
+  found
+}
+
+spec fn was_heard(progress: Progress, step: Lesson) -> Bool {
+  step.passage < progress.heard_in.size and progress.heard_in[step.passage] == step.round
+}
+
+spec fn is_supported(script: Script, progress: Progress, step: Lesson, steps: [Lesson]) -> Bool {
+  rounds.fits(script, progress)
+    and step.passage < script.passages.size
+    and every need in script.passages[step.passage].needs {
+      progress.lessons[need] is some(lesson) and steps.has(lesson)
+    }
+}
