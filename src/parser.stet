@@ -1,7 +1,7 @@
 // Reads a script's text. README.md describes the format.
 import unicode
 import ./brackets
-import ./script { Highlight, Passage, Script, TopicId }
+import ./script { Highlight, Passage, Script, TopicId, single_spaced }
 
 // A mark with one of these faults stays ordinary text.
 pub table MarkFault | message: Str {
@@ -59,7 +59,7 @@ fn Parser.read_line(edit self, bytes: [u8], line: Int) {
 
 fn Parser.start_reply(edit self, heading: Str, line: Int) {
   (before, some(topics)) = heading.cut(':') else fail LineFault.no_colon
-  character = unicode.words(before).join(" ")
+  character = single_spaced(before)
   if character.is_empty() { fail LineFault.no_character }
   if topics.bytes.any(byte => byte is '[' | ']' | '|') { fail LineFault.mark_in_heading }
 
@@ -98,7 +98,7 @@ fn Parser.read_dialogue(edit self, text: Str, line: Int) {
 // Returns the wording and the topic's name from the inside of `[wording|topic]` or `[topic]`.
 fn split_mark(inside: Str) -> (Text, Str) {
   (shown, hidden) = inside.cut('|')
-  wording = unicode.words(shown).join(" ")
+  wording = single_spaced(shown)
   name = unicode.trim(hidden else shown)
   if name.has('|') { fail MarkFault.extra_bar }
   if wording.is_empty() or name.is_empty() { fail MarkFault.blank }

@@ -15,6 +15,8 @@ pub data Progress {
 pub fn Progress.knows(self, topic: TopicId) -> Bool { @lessons[topic] is not none }
 pub fn Progress.has_heard(self, passage: PassageId) -> Bool { @heard_in[passage] is not none }
 
+pub fn Progress.unheard_count(self) -> Int { @heard_in.count(round => round is none) }
+
 pub spec fn fits(script: Script, progress: Progress) -> Bool {
   progress.lessons.size == script.topics.size and progress.heard_in.size == script.passages.size
 }

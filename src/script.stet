@@ -33,15 +33,18 @@ pub type Script {
 
 pub fn Script.new() -> Script { Script {} }
 
-// Returns the topic with this name, and adds it if it's new. Case and spacing don't matter. Accents
-// do, since "papa" isn't "papá".
+pub fn single_spaced(text: Str) -> Text { unicode.words(text).join(" ") }
+
+// Case and spacing don't matter in a topic's name. Accents do, since "papa" isn't "papá".
+pub fn topic_key(name: Str) -> Text { unicode.name_key(single_spaced(name)) }
+
+// Returns the topic with this name, and adds it if it's new.
 pub fn Script.topic_named(edit self, name: Str) -> TopicId {
-  spelling = unicode.words(name).join(" ")
-  key = unicode.name_key(spelling)
+  key = topic_key(name)
   if @topic_by_key.get(key) is some(topic) { return topic }
 
   @topic_by_key[key] = @topics.size
-  @topics.push(Topic { name: spelling })
+  @topics.push(Topic { name: single_spaced(name) })
   @topics.size - 1
 }
 

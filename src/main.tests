@@ -1,0 +1,115 @@
+// These tests run the real main on a simulated machine.
+import server/scenarios { CommandResult, run_command }
+import ./games { Game, Word }
+
+fn with_tool(scene: fn()) {
+  scenarios.run(main, autostart: false, files: [("game.txt", "[a]\n> X: a\n")], scene)
+}
+
+// Returns the lines under one of the report's titles.
+fn section(output: Str, title: Str) -> List<Text> {
+  found = output.split_text("\n\n").first_where(part => part.starts_with(title))
+    else panic("the report has every section")
+  found.lines()[1..].map(line => "{line}")
+}
+
+test "the whole report" with scenarios {
+  input = """
+    El [faro] y la [niebla].
+    > Rosa: faro
+    Pregunta por [mi compadre|farero] y su [llave.
+    > Lucho: farero + niebla
+    Anda al [BOTE|bote].
+    > Lucho: llave + faro
+    Abre la [cueva].
+    > Rosa: cueva
+    """
+  expected = """
+    HINT TRAILS (4)
+      faro (round 0)
+        1. Watch the opening scene: learn faro (line 1)
+      niebla (round 0)
+        1. Watch the opening scene: learn niebla (line 1)
+      farero (round 1)
+        1. Watch the opening scene: learn faro (line 1)
+        2. Ask Rosa about faro: learn farero ("mi compadre", line 3)
+      bote (round 2)
+        1. Watch the opening scene: learn faro (line 1), niebla (line 1)
+        2. Ask Rosa about faro: learn farero ("mi compadre", line 3)
+        3. Ask Lucho about farero + niebla: learn bote (line 5)
+
+    UNREACHABLE REPLIES (2)
+      line 6: Ask Lucho about llave + faro
+        llave is never highlighted
+      line 8: Ask Rosa about cueva
+        cueva is only highlighted in unreachable replies, first on line 7
+
+    BROKEN HIGHLIGHTS (1)
+      line 3, column 40: this [ is never closed
+
+    """
+  with_tool(() => {
+    expect run_command("-", input: input) == CommandResult { exit_code: 1, stdout: expected }
+  })
+}
+
+test "exit codes and errors" with scenarios {
+  with_tool(() => {
+    expect run_command("game.txt").exit_code == 0
+    expect run_command("-", input: "").exit_code == 0
+    expect run_command("-", input: "[a").exit_code == 1
+    expect run_command("-", input: "> X: a").exit_code == 1
+    expect run_command("").exit_code == 2
+    expect run_command("x")
+      == CommandResult { exit_code: 2, stderr: "keyword-trail: \"x\": no such file or folder\n" }
+    expect run_command("-", input: "[a]\n> X:") == CommandResult {
+      exit_code: 2,
+      stderr: "keyword-trail: line 2: the heading is missing a topic\n",
+    }
+  })
+}
+
+test "a script can't send control codes to the terminal" with scenarios {
+  with_tool(() => {
+    expect run_command("-", input: "[a\u{1b}c]").stdout.contains("  a\u{fffd}c (round 0)")
+  })
+}
+
+// Plays one printed step, such as "2. Ask C3 about faro: learn bote (line 9)".
+fn follow(game: Game, step: Str, edit known: Set<Word>) {
+  words = step.words().list()
+  if words[1] == "Watch" {
+    known.add(game.opening)
+    return
+  }
+
+  reply = game.replies[words[2].trim_prefix("C").to_int() else panic("a step names a character")]
+  expect step.contains(" about {reply.asked}")
+  expect reply.needs().all(word => known.has(word))
+  known.extend(reply.teaches())
+}
+
+test "a new player can follow each printed trail" (game: Game) with scenarios {
+  with_tool(() => {
+    output = run_command("-", input: game.text()).stdout
+    lines = section(output, "HINT TRAILS")
+    expected = game.rounds()
+    expect lines.count(line => not line.starts_with("    ")) == expected.size
+    for word, round in expected {
+      title = lines.find("  {word} (round {round})") else panic("each known topic has a trail")
+      var known = Set<Word>()
+      for step in lines[title + 1..] {
+        if not step.starts_with("    ") { break }
+        follow(game, step, edit known)
+      }
+
+      expect known.has(word)
+    }
+
+    unreachable = section(output, "UNREACHABLE REPLIES")
+    for index, reply in game.replies {
+      expect unreachable.any(line => line.starts_with("  line {2 * index + 2}: Ask C{index} "))
+        == reply.needs().any(word => not expected.has(word))
+    }
+  })
+}
