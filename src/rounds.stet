@@ -66,6 +66,17 @@ pub fn play(script: Script) -> Progress {
     result.has_heard(id) == every need in passage.needs { result.knows(need) }
   }
 
+  play_without(script, Set())
+}
+
+// Plays as someone who hears all that they can, apart from the `skipped` passages.
+pub fn play_without(script: Script, skipped: Set<PassageId>) -> Progress {
+  claim is_earned(script, result) and is_prompt(script, result)
+  claim every id, passage in script.passages {
+    result.has_heard(id)
+      == (not skipped.has(id) and every need in passage.needs { result.knows(need) })
+  }
+
   var progress = Progress {
     lessons: List.filled(script.topics.size, none),
     heard_in: List.filled(script.passages.size, none),
@@ -74,9 +85,9 @@ pub fn play(script: Script) -> Progress {
   // After round 0, only the replies that need a newly learned topic are worth trying.
   var candidates = List<PassageId>.filled_by(script.passages.size, id => id), round = 0
   while not candidates.is_empty() {
-    invariant starts_round(script, progress, candidates, round)
+    invariant starts_round(script, skipped, progress, candidates, round)
 
-    candidates = play_round(script, edit progress, candidates, round)
+    candidates = play_round(script, skipped, edit progress, candidates, round)
     round += 1
   }
 
@@ -86,22 +97,21 @@ pub fn play(script: Script) -> Progress {
 // Returns the next round's candidates in the script's order, so that the first reply wins a tie.
 fn play_round(
   script: Script,
+  skipped: Set<PassageId>,
   edit progress: Progress,
   candidates: [PassageId],
   round: Int,
 ) -> List<PassageId> {
-  proved require starts_round(script, progress, candidates, round)
-  claim starts_round(script, progress, result, round + 1)
+  proved require starts_round(script, skipped, progress, candidates, round)
+  claim starts_round(script, skipped, progress, result, round + 1)
 
   var next = Set<PassageId>()
   for at, id in candidates {
-    invariant is_in_round(script, progress, next, round)
-    invariant covers_round(script, progress, candidates, round)
-    invariant every done in candidates[..at] { not is_due(script, progress, done, round) }
+    invariant is_in_round(script, skipped, progress, next, round)
+    invariant covers_round(script, skipped, progress, candidates, round)
+    invariant every done in candidates[..at] { not is_due(script, skipped, progress, done, round) }
 
-    if not progress.has_heard(id) and progress.can_ask(script.passages[id], round) {
-      hear(script, edit progress, Lesson { passage: id, round }, edit next)
-    }
+    hear_if_due(script, skipped, edit progress, Lesson { passage: id, round }, edit next)
   }
 
   next.keys().sorted()
@@ -111,15 +121,27 @@ fn Progress.can_ask(self, passage: Passage, round: Int) -> Bool {
   passage.needs.all(need => @lessons[need] is some(lesson) and lesson.round < round)
 }
 
-fn hear(script: Script, edit progress: Progress, lesson: Lesson, edit next: Set<PassageId>) {
-  proved require is_in_round(script, progress, next, lesson.round)
-  proved require is_due(script, progress, lesson.passage, lesson.round)
-  claim is_in_round(script, progress, next, lesson.round)
-  claim progress.heard_in == (old progress.heard_in).with_item_at(lesson.passage, lesson.round)
-  claim only_adds(old progress.lessons, progress.lessons, lesson)
+fn hear_if_due(
+  script: Script,
+  skipped: Set<PassageId>,
+  edit progress: Progress,
+  lesson: Lesson,
+  edit next: Set<PassageId>,
+) {
+  proved require is_in_round(script, skipped, progress, next, lesson.round)
+  proved require lesson.passage < script.passages.size
+  claim is_in_round(script, skipped, progress, next, lesson.round)
+  claim every id in 0..script.passages.size {
+    if is_due(script, skipped, progress, id, lesson.round) {
+      id != lesson.passage and is_due(script, skipped, old progress, id, lesson.round)
+    }
+  }
+
+  passage = script.passages[lesson.passage]
+  if progress.has_heard(lesson.passage) or not progress.can_ask(passage, lesson.round) { return }
+  if skipped.has(lesson.passage) { return }
 
   progress.heard_in[lesson.passage] = lesson.round
-  passage = script.passages[lesson.passage]
   for at, highlight in passage.highlights {
     invariant only_adds(old progress.lessons, progress.lessons, lesson)
     invariant every topic, learned in progress.lessons {

@@ -32,3 +32,8 @@ test "topics are learned in the same rounds as by the slow player" (game: Game) 
     expect progress.lessons[id]?.round == expected.get(word)
   }
 }
+
+test "skipping a reply leaves the other routes open" {
+  parsed = parser.parse("[a]\n> W: a\n[b] [c]\n> X: a\n[b]\n> Y: b\n> Z: c")
+  expect play_without(parsed.script, Set.of([1])).heard_in == [0, none, 1, 2, none]
+}

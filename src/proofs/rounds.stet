@@ -2,19 +2,32 @@
 part of rounds
 
 // The passage can be heard in this round, and hasn't been.
-spec fn is_due(script: Script, progress: Progress, id: Int, round: Int) -> Bool {
+spec fn is_due(
+  script: Script,
+  skipped: Set<PassageId>,
+  progress: Progress,
+  id: Int,
+  round: Int,
+) -> Bool {
   fits(script, progress)
     and 0 <= id < script.passages.size
     and progress.heard_in[id] is none
+    and not skipped.has(id)
     and is_ready(progress.lessons, script.passages[id], round)
 }
 
-spec fn is_settled_before(script: Script, progress: Progress, round: Int) -> Bool {
+spec fn is_settled_before(
+  script: Script,
+  skipped: Set<PassageId>,
+  progress: Progress,
+  round: Int,
+) -> Bool {
   round >= 0
     and is_earned(script, progress)
     and is_prompt(script, progress)
+    and (every id, heard in progress.heard_in { heard is none or not skipped.has(id) })
     and every id in 0..script.passages.size {
-      round == 0 or not is_due(script, progress, id, round - 1)
+      round == 0 or not is_due(script, skipped, progress, id, round - 1)
     }
 }
 
@@ -26,24 +39,26 @@ spec fn all_learned_before(lessons: [Lesson?], round: Int) -> Bool {
 
 spec fn covers_round(
   script: Script,
+  skipped: Set<PassageId>,
   progress: Progress,
   candidates: [PassageId],
   round: Int,
 ) -> Bool {
   every id in 0..script.passages.size {
-    if is_due(script, progress, id, round) { candidates.has(id) }
+    if is_due(script, skipped, progress, id, round) { candidates.has(id) }
   }
 }
 
 spec fn starts_round(
   script: Script,
+  skipped: Set<PassageId>,
   progress: Progress,
   candidates: [PassageId],
   round: Int,
 ) -> Bool {
-  is_settled_before(script, progress, round)
+  is_settled_before(script, skipped, progress, round)
     and all_learned_before(progress.lessons, round)
-    and covers_round(script, progress, candidates, round)
+    and covers_round(script, skipped, progress, candidates, round)
     and every id in candidates { id < script.passages.size }
 }
 
@@ -58,8 +73,14 @@ spec fn has_queued(script: Script, lessons: [Lesson?], next: Set<PassageId>, rou
     }
 }
 
-spec fn is_in_round(script: Script, progress: Progress, next: Set<PassageId>, round: Int) -> Bool {
-  is_settled_before(script, progress, round)
+spec fn is_in_round(
+  script: Script,
+  skipped: Set<PassageId>,
+  progress: Progress,
+  next: Set<PassageId>,
+  round: Int,
+) -> Bool {
+  is_settled_before(script, skipped, progress, round)
     and all_learned_before(progress.lessons, round + 1)
     and has_queued(script, progress.lessons, next, round)
 }
