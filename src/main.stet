@@ -1,6 +1,7 @@
 import cli
 import io
 import printf
+import ./mentions
 import ./parser { Parsed }
 import ./report
 import ./rounds { Progress }
@@ -23,6 +24,9 @@ fn print_report<E>(parsed: Parsed, progress: Progress, print: fn(Str) fails E) {
   report.print_unreachable(parsed.script, progress, print)
   print("")
   report.print_broken_marks(parsed.broken_marks, print)
+  print("")
+  forgotten = mentions.find_forgotten(parsed.script, parsed.plain_texts, progress)
+  report.print_mentions(parsed.script, progress, forgotten, print)
 }
 
 fn main() -> u8 {

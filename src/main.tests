@@ -21,7 +21,7 @@ test "the whole report" with scenarios {
     > Lucho: farero + niebla
     Anda al [BOTE|bote].
     > Lucho: llave + faro
-    Abre la [cueva].
+    Abre la [cueva] de Mi Compadre, en bote.
     > Rosa: cueva
     """
   expected = """
@@ -47,6 +47,11 @@ test "the whole report" with scenarios {
     BROKEN HIGHLIGHTS (1)
       line 3, column 40: this [ is never closed
 
+    PROBABLY FORGOTTEN HIGHLIGHTS (3)
+      line 3: write [llave]? The player never learns it
+      line 7: write [Mi Compadre|farero]? The player may not know it yet
+      line 7: write [bote]? The player may not know it yet
+
     """
   with_tool(() => {
     expect run_command("-", input: input) == CommandResult { exit_code: 1, stdout: expected }
@@ -57,6 +62,9 @@ test "exit codes and errors" with scenarios {
   with_tool(() => {
     expect run_command("game.txt").exit_code == 0
     expect run_command("-", input: "").exit_code == 0
+
+    // A mention is only advice.
+    expect run_command("-", input: "[a] b\n> X: a\n[b]").exit_code == 0
     expect run_command("-", input: "[a").exit_code == 1
     expect run_command("-", input: "> X: a").exit_code == 1
     expect run_command("").exit_code == 2
@@ -112,4 +120,34 @@ test "a new player can follow each printed trail" (game: Game) with scenarios {
         == reply.needs().any(word => not expected.has(word))
     }
   })
+}
+
+table Piece   | text: Str {
+  open        | "["
+  close       | "]"
+  bar         | "|"
+  backslash   | "\\"
+  heading     | "\n> X: ñ"
+  reply       | "\n> Y: a\n"
+  plus        | "+"
+  newline     | "\n"
+  space       | " "
+  letter      | "a"
+  wide_letter | "ñ"
+  accent      | "\u{301}"
+  highlight   | "[a]"
+}
+
+test "any jumble of marks is refused or gets a whole report" (pieces: List<Piece>) {
+  parsed = parser.parse(pieces.map(piece => piece.text).join("")) catch refusal {
+    expect not refusal.lines.is_empty()
+    return
+  }
+
+  var titles = 0
+  print_report(parsed, rounds.play(parsed.script), line => {
+    if not line.is_empty() and not line.starts_with(" ") { titles += 1 }
+  })
+
+  expect titles == 4
 }

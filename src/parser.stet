@@ -1,7 +1,7 @@
 // Reads a script's text. README.md describes the format.
 import unicode
 import ./brackets
-import ./script { Highlight, Passage, Script, TopicId, single_spaced }
+import ./script { Highlight, Passage, PassageId, Script, TopicId, single_spaced }
 
 // A mark with one of these faults stays ordinary text.
 pub table MarkFault | message: Str {
@@ -25,7 +25,14 @@ pub data BrokenMark { line: Int, column: Int, fault: MarkFault }
 pub data BadLine { line: Int, fault: LineFault }
 pub data BadScript { lines: List<BadLine> }
 
-pub data Parsed { script: Script, broken_marks: List<BrokenMark> = [] }
+// A stretch of one line of dialogue, with no highlight in it.
+pub data PlainText { passage: PassageId, line: Int, text: Text }
+
+pub data Parsed {
+  script: Script,
+  broken_marks: List<BrokenMark> = [],
+  plain_texts: List<PlainText> = [],
+}
 
 type Parser { parsed: Parsed, passage: Passage }
 
@@ -78,6 +85,7 @@ fn Parser.read_dialogue(edit self, text: Str, line: Int) {
   var faults = found.unclosed.map(at => (at, MarkFault.unclosed))
     + found.unopened.map(at => (at, MarkFault.unopened))
 
+  var plain_start = 0
   for pair in found.pairs {
     (wording, name) = split_mark(text[pair.open + 1..pair.close]) catch fault {
       faults.push((pair.open, fault))
@@ -85,8 +93,21 @@ fn Parser.read_dialogue(edit self, text: Str, line: Int) {
     }
 
     @passage.highlights.push(Highlight { topic: @parsed.script.topic_named(name), wording, line })
+    @keep_plain(text[plain_start..pair.open], line)
+    plain_start = pair.close + 1
   }
 
+  @keep_plain(text[plain_start..], line)
+  @report_faults(faults, text, line)
+}
+
+fn Parser.keep_plain(edit self, text: Str, line: Int) {
+  passage = @parsed.script.passages.size  // The current passage is the next to be added.
+  if not text.is_blank() { @parsed.plain_texts.push(PlainText { passage, line, text }) }
+}
+
+// Each fault comes with its byte offset in `text`.
+fn Parser.report_faults(edit self, faults: [(Size, MarkFault)], text: Str, line: Int) {
   var column = 1, counted = 0
   for (at, fault) in faults.sorted_by(entry => entry.0) {
     column += text[counted..at].char_count()

@@ -1,3 +1,5 @@
+import ./games { Game }
+
 fn topic_names(text: Str) -> List<Text> { parse(text).script.topics.map(topic => topic.name) }
 
 test "a script is an opening scene and then replies" {
@@ -70,4 +72,16 @@ test "every bad line is refused at once" {
   var refused = List<BadLine>()
   _ = parse(input) catch bad { refused = bad.lines }
   expect refused == expected
+}
+
+test "with no closing brackets, a game teaches nothing and each mark is reported" (game: Game) {
+  text = game.text().replace("]", "")
+  parsed = parse(text)
+  expect parsed.script.passages.all(passage => passage.highlights.is_empty())
+  for index, line in text.lines() {
+    expect parsed.broken_marks.count(mark => mark.line == index + 1 and mark.fault is :unclosed)
+      == line.count("[")
+    expect line.starts_with(">")
+      or parsed.plain_texts.any(plain => plain.line == index + 1 and plain.text == line)
+  }
 }

@@ -1,4 +1,5 @@
 // Words the findings for the writers. Each function passes whole lines to `print`.
+import ./mentions { Mention }
 import ./parser { BrokenMark }
 import ./rounds { Lesson, Progress }
 import ./script { Highlight, Passage, Script, TopicId, topic_key }
@@ -61,12 +62,16 @@ fn describe_action(script: Script, passage: Passage) -> Text {
   }
 }
 
+fn hides(wording: Str, name: Str) -> Bool {
+  wording != name and topic_key(wording) != topic_key(name)
+}
+
 fn describe_highlight(script: Script, highlight: Highlight) -> Text {
   name = script.topics[highlight.topic].name
-  if highlight.wording == name or topic_key(highlight.wording) == topic_key(name) {
-    "{name} (line {highlight.line})"
-  } else {
+  if hides(highlight.wording, name) {
     "{name} (\"{highlight.wording}\", line {highlight.line})"
+  } else {
+    "{name} (line {highlight.line})"
   }
 }
 
@@ -94,5 +99,25 @@ pub fn print_broken_marks<E>(marks: [BrokenMark], print: fn(Str) fails E) {
   print("BROKEN HIGHLIGHTS ({marks.size})")
   for mark in marks {
     print("  line {mark.line}, column {mark.column}: {mark.fault.message}")
+  }
+}
+
+pub fn print_mentions<E>(
+  script: Script,
+  progress: Progress,
+  forgotten: [Mention],
+  print: fn(Str) fails E,
+) {
+  print("PROBABLY FORGOTTEN HIGHLIGHTS ({forgotten.size})")
+  for mention in forgotten {
+    name = script.topics[mention.topic].name
+    mark = if hides(mention.wording, name) {
+      "[{mention.wording}|{name}]"
+    } else {
+      "[{mention.wording}]"
+    }
+
+    risk = if progress.knows(mention.topic) { "may not know it yet" } else { "never learns it" }
+    print("  line {mention.line}: write {mark}? The player {risk}")
   }
 }

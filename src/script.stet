@@ -4,6 +4,8 @@ import unicode
 pub type TopicId = Size    // A position in `Script.topics`.
 pub type PassageId = Size  // A position in `Script.passages`.
 
+pub const opening_scene: PassageId = 0
+
 pub data Topic {
   name: Text,  // As it was first spelled.
   needed_by: List<PassageId> = [],

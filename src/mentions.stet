@@ -1,0 +1,87 @@
+// Finds the mentions of a topic that the writers probably forgot to highlight.
+import unicode
+import ./parser { PlainText }
+import ./phrases { Phrases }
+import ./rounds { Progress }
+import ./script { PassageId, Script, TopicId, opening_scene, single_spaced }
+
+// A shorter wording, such as "él", "ella" or "that", is too common to suggest the topic it once
+// hid.
+const min_wording_length = 5
+
+pub data Mention { topic: TopicId, passage: PassageId, line: Int, wording: Text }
+
+// Returns the mentions that a player might read without knowing their topic, in the script's order.
+pub fn find_forgotten(
+  script: Script,
+  plain_texts: [PlainText],
+  progress: Progress,
+) -> List<Mention> {
+  mentions = first_mentions(script, plain_texts)
+  teachers = teachers_by_topic(script)
+  var forgotten = Set<Mention>()
+  for topic, of_topic in mentions.group_by(mention => mention.topic) {
+    if teachers[topic].has(opening_scene) { continue }
+    suspects = of_topic.filter(
+      mention => not teachers[topic].has(mention.passage)
+        and not script.passages[mention.passage].needs.has(topic)
+    )
+    if suspects.is_empty() or not progress.knows(topic) {
+      forgotten.extend(suspects)
+      continue
+    }
+
+    // If avoiding this topic costs the player another, whoever knows that one knows this one too.
+    avoiding = rounds.play_without(script, teachers[topic])
+    for mention in suspects {
+      needs = script.passages[mention.passage].needs
+      is_implied = needs.any(need => progress.knows(need) and not avoiding.knows(need))
+      if not is_implied { forgotten.add(mention) }
+    }
+  }
+
+  mentions.filter(mention => forgotten.has(mention))
+}
+
+// One highlight is enough for a passage, so only its first mention of each topic is kept.
+fn first_mentions(script: Script, plain_texts: [PlainText]) -> List<Mention> {
+  known_phrases = phrases_of(script)
+  var mentions = List<Mention>(), seen = Set<(PassageId, TopicId)>()
+  for plain in plain_texts {
+    for found in known_phrases.find_all(plain.text) {
+      if not seen.add((plain.passage, found.topic)) { continue }
+      mentions.push(Mention {
+        topic: found.topic,
+        passage: plain.passage,
+        line: plain.line,
+        wording: single_spaced(found.wording),
+      })
+    }
+  }
+
+  mentions
+}
+
+// Names go in first, so that they win over a wording that hides some other topic.
+fn phrases_of(script: Script) -> Phrases {
+  var all = Phrases()
+  for id, topic in script.topics { all.add(topic.name, id) }
+  for passage in script.passages {
+    for highlight in passage.highlights {
+      if unicode.grapheme_count(highlight.wording) >= min_wording_length {
+        all.add(highlight.wording, highlight.topic)
+      }
+    }
+  }
+
+  all
+}
+
+fn teachers_by_topic(script: Script) -> List<Set<PassageId>> {
+  var teachers = List.filled(script.topics.size, Set<PassageId>())
+  for id, passage in script.passages {
+    for highlight in passage.highlights { teachers[highlight.topic].add(id) }
+  }
+
+  teachers
+}
