@@ -13,3 +13,19 @@
 4. An unclosed highlight stays ordinary text, unlocks nothing and is reported with its line.
 5. A mention without a highlight unlocks nothing, and is pointed out if the player may not know its
    topic yet.
+
+## Other rules
+- A script with a malformed heading or invalid UTF-8 gets no report. Each such line is named on
+  standard error.
+- A stray `]`, a highlight with a blank wording or topic, and one with two `|` are reported and stay
+  ordinary text, like an unclosed one. In `[a [b]`, only `b` is highlighted.
+- A reply may be empty. If two replies have the same heading, the player hears both.
+- A topic is any name that's highlighted or is in a heading. It's printed as it was first spelled.
+  One with a `+` in its name can be learned, but no heading can name it.
+- A trail learns each topic in its earliest round, from the first such reply in the script. It isn't
+  always the trail with the fewest questions. Its steps name only the topics that it uses.
+- A mention is a topic's name, or a wording of five or more characters that hides it somewhere, as
+  whole words within one line. Plurals aren't matched. Of overlapping phrases the leftmost wins, and
+  then the longest. A phrase with several meanings is taken as a name, or else as its first use.
+- Only a reply's first mention of each topic is pointed out. Unreachable replies are searched too.
+- The report is in English, and shows a script's control characters as U+FFFD.
