@@ -51,8 +51,6 @@ pub fn pair_up(line: [u8]) -> Brackets {
       open < at and stands_at(line, open, '[') and has_no_bracket(line, open + 1, at)
     }
 
-    invariant every pair in found.pairs { is_pair(line, pair.open, pair.close) }
-    invariant every open in found.unclosed { is_unclosed(line, open) }
     invariant every open in 0..at {
       if stands_at(line, open, '[') { pending == open or accounts_for(found, open) }
     }

@@ -85,6 +85,7 @@ pub fn play_without(script: Script, skipped: Set<PassageId>) -> Progress {
   // After round 0, only the replies that need a newly learned topic are worth trying.
   var candidates = List<PassageId>.filled_by(script.passages.size, id => id), round = 0
   while not candidates.is_empty() {
+    // The earlier rounds missed nothing, and all that is now due is among the candidates.
     invariant starts_round(script, skipped, progress, candidates, round)
 
     candidates = play_round(script, skipped, edit progress, candidates, round)

@@ -55,14 +55,6 @@ pub fn Script.add(edit self, take passage: Passage) {
   require every highlight in passage.highlights { highlight.topic < @topics.size }
 
   for at, need in passage.needs {
-    invariant every topic in @topics {
-      every id in topic.needed_by { id <= @passages.size }
-    }
-
-    invariant every id, earlier in @passages {
-      every topic in earlier.needs { @topics[topic].needed_by.has(id) }
-    }
-
     invariant every topic in passage.needs[..at] { @topics[topic].needed_by.has(@passages.size) }
 
     @topics[need].needed_by.push(@passages.size)

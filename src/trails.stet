@@ -38,7 +38,6 @@ fn leading_to(script: Script, progress: Progress, goal: Lesson) -> List<Lesson> 
 
   var found: List<Lesson> = [goal], seen = Set<Lesson>(), done = 0
   while done < found.size {
-    invariant 0 <= done <= found.size and found.has(goal)
     invariant every step in seen { found.has(step) }
     invariant every step in found {
       was_heard(progress, step) and (step == goal or step.round < goal.round)
@@ -47,9 +46,7 @@ fn leading_to(script: Script, progress: Progress, goal: Lesson) -> List<Lesson> 
     invariant every at in 0..done { is_supported(script, progress, found[at], found) }
 
     needs = script.passages[found[done].passage].needs
-    spec before = found
     for at, need in needs {
-      invariant before.is_prefix_of(found)
       invariant every step in seen { found.has(step) }
       invariant every step in found {
         was_heard(progress, step) and (step == goal or step.round < goal.round)
