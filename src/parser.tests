@@ -1,3 +1,4 @@
+import ./drawn_games
 import ./games { Game }
 
 fn topic_names(text: Str) -> List<Text> { parse(text).script.topics.map(topic => topic.name) }
@@ -84,4 +85,23 @@ test "with no closing brackets, a game teaches nothing and each mark is reported
     expect line.starts_with(">")
       or parsed.plain_texts.any(plain => plain.line == index + 1 and plain.text == line)
   }
+}
+
+test "a game is read as it was written" (seed: u64) {
+  game = drawn_games.Game(seed)
+  parsed = parse(game.text)
+  names = parsed.script.topics.map(topic => topic.name)
+  expect names == game.names.values()
+  expect parsed.script.passages.size == game.scenes.size
+  for id, scene in game.scenes {
+    passage = parsed.script.passages[id]
+    expect passage.origin
+      == if scene.character is some(who) { :reply(who, scene.line) } else { :opening_scene }
+    expect passage.needs.map(need => names[need]) == scene.needs.map(word => game.name(word))
+    expect passage.highlights.map(each => (names[each.topic], each.wording, each.line))
+      == scene.marks.map(mark => (game.name(mark.topic), mark.wording.spelled, mark.wording.line))
+  }
+
+  expect parsed.broken_marks.map(mark => (mark.line, mark.column, "{mark.fault.message}"))
+    == game.complaints.map(each => (each.line, each.column, each.message))
 }
