@@ -28,4 +28,6 @@
   whole words within one line. Plurals aren't matched. Of overlapping phrases the leftmost wins, and
   then the longest. A phrase with several meanings is taken as a name, or else as its first use.
 - Only a reply's first mention of each topic is pointed out. Unreachable replies are searched too.
+  There, the player is taken to know the heading's topics, and whatever is unavoidable on the way
+  to those of them that can be learned.
 - The report is in English, and shows a script's control characters as U+FFFD.

@@ -1,4 +1,5 @@
-import ./games { Game }
+import ./drawn_games { Game, Scene, Word, rounds_of }
+import ./report
 
 // Returns each forgotten mention as its line and its topic's name.
 fn forgotten(text: Str) -> List<Text> {
@@ -36,20 +37,48 @@ test "a wording that hid a topic is a mention of it, unless it's short" {
   expect forgotten("[a] ella\nel viejo\n> X: a\n[ella|Rosa] [viejo|farero]") == ["2 farero"]
 }
 
-test "a reachable mention is reported just if it can be read without its topic" (game: Game) {
-  reported = forgotten(game.text())
-  known = game.rounds()
-  for index, reply in game.replies {
-    word = reply.mentioned else continue
-    if not reply.needs().all(need => known.has(need)) { continue }
+test "in an unreachable reply, only the topics that can be learned imply others" {
+  expect forgotten("[a]\n> X: never\n[b] [c]\n> Y: c\nb") == ["5 b"]
+}
 
-    // A word that's never highlighted or asked about is no topic at all.
-    is_topic = known.has(word)
-      or game.replies.any(other => other.needs().has(word) or other.teaches().has(word))
-    avoiding = Game { ..game, replies: game.replies.filter(other => not other.teaches().has(word)) }
-    can_miss_it = game.opening != word
-      and not reply.teaches().has(word)
-      and reply.needs().all(need => avoiding.rounds().has(need))
-    expect reported.has("{2 * index + 3} {word}") == (is_topic and can_miss_it)
+// A word that's never highlighted or asked about is no topic, but it may have hidden one.
+fn meaning(game: Game, word: Word) -> Word? {
+  if game.names.has(word) { return word }
+  if not word.is_long { return none }
+  game.scenes.flat_map(scene => scene.marks).first_where(mark => mark.wording.word == word)?.topic
+}
+
+// Whether a player can hear this scene to its end without knowing the topic. In an unreachable
+// reply, they're given the needed topics that nobody can learn.
+fn can_miss(game: Game, scene: Scene, topic: Word) -> Bool {
+  known = rounds_of(game.scenes)
+  avoiding = rounds_of(game.scenes.filter(other => not other.teaches(topic)))
+  not game.scenes[0].teaches(topic)
+    and not scene.teaches(topic)
+    and not scene.needs.has(topic)
+    and scene.needs.all(need => avoiding.has(need) or not known.has(need))
+}
+
+test "a mention is reported just if it can be read without its topic" (seed: u64) {
+  game = Game(seed)
+  known = rounds_of(game.scenes)
+  var expected = List<Text>()
+  for scene in game.scenes {
+    var mentioned = Set<Word>()
+    for phrase in scene.plain {
+      topic = meaning(game, phrase.word) else continue
+      if not mentioned.add(topic) or not can_miss(game, scene, topic) { continue }
+      hidden = if topic == phrase.word { "" } else { "|{game.name(topic)}" }
+      risk = if known.has(topic) { "may not know it yet" } else { "never learns it" }
+      expected.push("  line {phrase.line}: write [{phrase.spelled}{hidden}]? The player {risk}")
+    }
   }
+
+  expected.insert(0, "PROBABLY FORGOTTEN HIGHLIGHTS ({expected.size})")
+  parsed = parser.parse(game.text)
+  progress = rounds.play(parsed.script)
+  found = find_forgotten(parsed.script, parsed.plain_texts, progress)
+  var lines = List<Text>()
+  report.print_mentions(parsed.script, progress, found, line => lines.push(line))
+  expect lines == expected
 }

@@ -23,3 +23,36 @@ test "punctuation has to match too" {
 }
 
 test "a repeated phrase keeps its first topic" { expect found(["a", "A"], "a") == ["0 a"] }
+
+// With so few tokens, phrases often overlap or start alike.
+table Sample | text: Str {
+  la         | "la"
+  llave      | "llave"
+  comma      | ","
+}
+
+type Samples = List<Sample> where 1 <= it.size <= 3
+
+fn spelled(samples: [Sample]) -> Text { samples.map(sample => sample.text).join(" ") }
+
+test "the matches are those of a search that tries every phrase at every word" (
+  phrases: List<Samples>,
+  text: List<Sample>,
+) {
+  var expected = List<Text>(), at = 0
+  while at < text.size {
+    var best: Int? = none, length = 0
+    for topic, phrase in phrases {
+      if phrase.size > length and text[at..].first_items(phrase.size) == phrase {
+        best = topic
+        length = phrase.size
+      }
+    }
+
+    if best is some(topic) { expected.push("{topic} {spelled(phrases[topic])}") }
+    at += max(length, 1)
+  }
+
+  names = phrases.map(phrase => spelled(phrase).upper_ascii())
+  expect found(names.map(name => name[..]), spelled(text)) == expected
+}
