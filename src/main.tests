@@ -1,6 +1,6 @@
 // These tests run the real main on a simulated machine.
 import server/scenarios { CommandResult, run_command }
-import ./games { Game, Word }
+import ./games { Game, rounds_of }
 
 fn with_tool(scene: fn()) {
   scenarios.run(main, autostart: false, files: [("game.txt", "[a]\n> X: a\n")], scene)
@@ -83,43 +83,23 @@ test "a script can't send control codes to the terminal" with scenarios {
   })
 }
 
-// Plays one printed step, such as "2. Ask C3 about faro: learn bote (line 9)".
-fn follow(game: Game, step: Str, edit known: Set<Word>) {
-  words = step.words().list()
-  if words[1] == "Watch" {
-    known.add(game.opening)
-    return
-  }
-
-  reply = game.replies[words[2].trim_prefix("C").to_int() else panic("a step names a character")]
-  expect step.contains(" about {reply.asked}")
-  expect reply.needs().all(word => known.has(word))
-  known.extend(reply.teaches())
-}
-
-test "a new player can follow each printed trail" (game: Game) with scenarios {
+// report.tests and mentions.tests check what the other sections say.
+test "a game gets its whole report, and fails just if it has a fault" (seed: u64) with scenarios {
+  game = Game(seed)
+  parsed = parser.parse(game.text)
+  var whole = ""
+  print_report(parsed, rounds.play(parsed.script), line => whole.add("{line}\n"))
+  known = rounds_of(game.scenes)
+  is_sound = game.complaints.is_empty()
+    and game.scenes.all(scene => scene.needs.all(word => known.has(word)))
   with_tool(() => {
-    output = run_command("-", input: game.text()).stdout
-    lines = section(output, "HINT TRAILS")
-    expected = game.rounds()
-    expect lines.count(line => not line.starts_with("    ")) == expected.size
-    for word, round in expected {
-      title = lines.find("  {word} (round {round})") else panic("each known topic has a trail")
-      var known = Set<Word>()
-      for step in lines[title + 1..] {
-        if not step.starts_with("    ") { break }
-        follow(game, step, edit known)
-      }
-
-      expect known.has(word)
-    }
-
-    unreachable = section(output, "UNREACHABLE REPLIES")
-    for index, reply in game.replies {
-      expect unreachable.any(line => line.starts_with("  line {2 * index + 2}: Ask C{index} "))
-        == reply.needs().any(word => not expected.has(word))
-    }
+    expect run_command("-", input: game.text)
+      == CommandResult { exit_code: if is_sound { 0 } else { 1 }, stdout: whole }
   })
+
+  expect section(whole, "HINT TRAILS").count(line => not line.starts_with("    ")) == known.size
+  expect section(whole, "BROKEN HIGHLIGHTS")
+    == game.complaints.map(each => "  line {each.line}, column {each.column}: {each.message}")
 }
 
 table Piece   | text: Str {

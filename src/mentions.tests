@@ -1,4 +1,4 @@
-import ./drawn_games { Game, Scene, Word, rounds_of }
+import ./games { Game, Scene, Word, rounds_of }
 import ./report
 
 // Returns each forgotten mention as its line and its topic's name.

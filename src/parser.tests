@@ -1,4 +1,3 @@
-import ./drawn_games
 import ./games { Game }
 
 fn topic_names(text: Str) -> List<Text> { parse(text).script.topics.map(topic => topic.name) }
@@ -75,20 +74,20 @@ test "every bad line is refused at once" {
   expect refused == expected
 }
 
-test "with no closing brackets, a game teaches nothing and each mark is reported" (game: Game) {
-  text = game.text().replace("]", "")
+test "with no closing brackets, a game teaches nothing and each mark is reported" (seed: u64) {
+  text = Game(seed).text.trim_prefix("\u{feff}").replace("]", "")
   parsed = parse(text)
   expect parsed.script.passages.all(passage => passage.highlights.is_empty())
-  for index, line in text.lines() {
+  for index, line in text.split('\n').list() {
+    if line.is_blank() or line.trim().get(0) is some('>' | '#') { continue }
     expect parsed.broken_marks.count(mark => mark.line == index + 1 and mark.fault is :unclosed)
-      == line.count("[")
-    expect line.starts_with(">")
-      or parsed.plain_texts.any(plain => plain.line == index + 1 and plain.text == line)
+      == line.count("[") - line.count(`\[`)
+    expect parsed.plain_texts.any(plain => plain.line == index + 1 and plain.text == line)
   }
 }
 
 test "a game is read as it was written" (seed: u64) {
-  game = drawn_games.Game(seed)
+  game = Game(seed)
   parsed = parse(game.text)
   names = parsed.script.topics.map(topic => topic.name)
   expect names == game.names.values()

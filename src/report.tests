@@ -1,4 +1,4 @@
-import ./drawn_games { Game, Mark, Scene, Word, rounds_of }
+import ./games { Game, Mark, Scene, Word, rounds_of }
 import ./parser
 
 fn trail_lines(game: Game) -> List<Text> {

@@ -1,4 +1,4 @@
-import ./games { Game, Word }
+import ./games { Game, rounds_of }
 import ./parser
 
 fn played(text: Str) -> Progress { play(parser.parse(text).script) }
@@ -23,14 +23,12 @@ test "the first reply in the script wins a tie" {
   expect played("[a] [b]\n> X: b\n[c]\n> Y: a\n[c]").lessons[2] == Lesson { passage: 1, round: 1 }
 }
 
-test "topics are learned in the same rounds as by the slow player" (game: Game) {
-  parsed = parser.parse(game.text())
-  progress = play(parsed.script)
-  expected = game.rounds()
-  for id, topic in parsed.script.topics {
-    word = Word.from_name(topic.name) else panic("a game's topics are Words")
-    expect progress.lessons[id]?.round == expected.get(word)
-  }
+test "topics are learned in the same rounds as by the slow player" (seed: u64) {
+  game = Game(seed)
+  progress = played(game.text)
+  expected = rounds_of(game.scenes)
+  expect progress.lessons.map(lesson => lesson?.round)
+    == game.names.keys().map(word => expected.get(word))
 }
 
 test "skipping a reply leaves the other routes open" {

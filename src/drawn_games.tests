@@ -1,199 +1,0 @@
-// Small games that are drawn from a seed, and a slow player that works from SPEC.md's words alone.
-// A game keeps track of what it writes on each line, so nothing here calls the program.
-//
-// Games that Stet generates from a type seldom get past their first rounds, hence the seed.
-import random { Rng }
-
-pub table Word | lower: Str  | upper: Str  | decomposed: Str    | is_long: Bool {
-  faro         | "faro"      | "FARO"      | "Faro"             | false
-  llave        | "llave"     | "LLAVE"     | "Llave"            | true
-  potato       | "papa"      | "PAPA"      | "Papa"             | false
-  father       | "papá"      | "PAPÁ"      | "Papa\u{301}"      | false
-  rosa         | "doña rosa" | "DOÑA ROSA" | "Don\u{303}a Rosa" | true
-  cueva        | "cueva"     | "CUEVA"     | "Cueva"            | true
-  bote         | "bote"      | "BOTE"      | "Bote"             | false
-  here         | "aquí"      | "AQUÍ"      | "Aqui\u{301}"      | false
-  old_man      | "viejo"     | "VIEJO"     | "Viejo"            | true
-}
-
-// The other two are only ever wordings.
-const topic_words: List<Word> = [:faro, :llave, :potato, :father, :rosa, :cueva, :bote]
-
-// Brackets that fail to highlight a word, and what the report says of the first one.
-table Slip        | before: Str | after: Str | complaint: Str? {
-  unclosed        | "["         | ""         | "this [ is never closed"
-  unclosed_hiding | "[eso|"     | ""         | "this [ is never closed"
-  escaped_close   | "["         | `\]`       | "this [ is never closed"
-  escaped         | `\[`        | `\]`       | none
-  no_topic        | "["         | "| ]"      | "this highlight has a blank wording or topic"
-  no_wording      | "[|"        | "]"        | "this highlight has a blank wording or topic"
-  extra_bar       | "[eso|"     | "|eso]"    | "this highlight has more than one |"
-}
-
-// A word on a line, in one of its spellings and without any extra spaces.
-pub data Phrase { word: Word, spelled: Text, line: Int }
-pub data Mark { topic: Word, wording: Phrase }
-pub data Complaint { line: Int, column: Int, message: Text }
-
-// The opening scene, which has no character, or a reply.
-pub data Scene {
-  character: Text? = none,
-  line: Int = 0,
-  needs: List<Word> = [],
-  marks: List<Mark> = [],
-  plain: List<Phrase> = [],  // The words that aren't highlighted.
-}
-
-pub data Game {
-  text: Text = "",
-  scenes: List<Scene> = [],
-  names: Map<Word, Text> = Map(),  // Each topic, as it was first spelled.
-  complaints: List<Complaint> = [],
-}
-
-type Writer { rng: Rng, game: Game = Game {}, line: Int = 0 }
-
-pub fn Game.new(seed: u64) -> Game {
-  var writer = Writer { rng: random.new(seed) }
-  writer.add_scene(Scene {})
-  for _ in 0..writer.rng.below(12) {
-    reply = writer.add_heading()
-    writer.add_scene(reply)
-  }
-
-  var game = writer.game
-  if writer.rng.chance(0.5) { game.text = game.text.trim_suffix("\n") }
-  if writer.rng.chance(0.3) { game.text = "\u{feff}" + game.text.replace("\n", "\r\n") }
-  game
-}
-
-fn Writer.pick<T: Copy>(edit self, choices: [T]) -> T { choices[@rng.below(choices.size)] }
-
-fn Writer.phrase(edit self, words: [Word]) -> Phrase {
-  word = @pick(words)
-  Phrase { word, spelled: @pick([word.lower, word.upper, word.decomposed]), line: @line }
-}
-
-fn Writer.name(edit self, words: [Word]) -> Phrase {
-  name = @phrase(words)
-  if not @game.names.has(name.word) { @game.names[name.word] = name.spelled }
-  name
-}
-
-fn Writer.spaced(edit self, text: Str) -> Text {
-  if @rng.chance(0.3) { " {text.replace(" ", "\u{a0}\t")}  " } else { text }
-}
-
-// Most needs are highlighted further up, or few replies would be reachable. With only two
-// characters, some replies have the same heading.
-fn Writer.add_heading(edit self) -> Scene {
-  @line += 1
-  character: Text = @pick(["Don Lucho", "Pincoya"])
-  taught = Set.of(@game.scenes.flat_map(scene => scene.marks.map(mark => mark.topic))).keys()
-  var needs = List<Word>(), names = List<Text>()
-  for _ in 0..@pick([1, 1, 1, 2, 2, 3, 4, 5]) {
-    is_blind = taught.is_empty() or @rng.chance(0.15)
-    name = if is_blind { @name(topic_words) } else { @name(taught.last_items(4)) }
-    needs.push_unique(name.word)
-    names.push(@spaced(name.spelled))
-  }
-
-  heading = "{@spaced(">")}{@spaced(character)}:{names.join("+")}\n"
-  @game.text.add(heading)
-  Scene { character, line: @line, needs }
-}
-
-fn Writer.add_scene(edit self, take scene: Scene) {
-  for _ in 0..@pick([0, 1, 1, 2, 2, 3, 3, 4]) {
-    @line += 1
-    var text: Text = @pick(["", "", "", "\t—¡Ñó! > # ", `\> `, `\# `])
-    if @rng.chance(0.1) {
-      text = "{@spaced("#")}[{@phrase(Word.all).spelled}] [{@phrase(Word.all).spelled}"
-    } else {
-      for index in 0..@rng.below(5) {
-        if index > 0 { text.add(", ") }
-        if @rng.chance(0.4) {
-          @add_mark(edit scene, edit text)
-        } else {
-          @add_plain(edit scene, edit text)
-        }
-      }
-    }
-
-    @game.text.add("{text}\n")
-  }
-
-  @game.scenes.push(scene)
-}
-
-fn Writer.add_mark(edit self, edit scene: Scene, edit text: Text) {
-  name = @name(topic_words)
-  if @rng.chance(0.5) {
-    scene.marks.push(Mark { topic: name.word, wording: name })
-    text.add("[{@spaced(name.spelled)}]")
-  } else {
-    wording = @phrase(Word.all)
-    scene.marks.push(Mark { topic: name.word, wording })
-    text.add("[{@spaced(wording.spelled)}|{@spaced(name.spelled)}]")
-  }
-
-  if @rng.chance(0.03) {
-    @complain(text, "this ] closes nothing")
-    text.add("]")
-  }
-}
-
-fn Writer.add_plain(edit self, edit scene: Scene, edit text: Text) {
-  phrase = @phrase(Word.all)
-  scene.plain.push(phrase)
-  if @rng.chance(0.3) {
-    slip = @pick(Slip.all)
-    if slip.complaint is some(message) { @complain(text, message) }
-    text.add("{slip.before}{@spaced(phrase.spelled)}{slip.after}")
-  } else {
-    text.add(@spaced(phrase.spelled))
-  }
-}
-
-fn Writer.complain(edit self, line_so_far: Str, message: Str) {
-  @game.complaints.push(Complaint { line: @line, column: line_so_far.char_count() + 1, message })
-}
-
-pub fn Game.name(self, topic: Word) -> Text { @names.get(topic) else panic("this isn't a topic") }
-
-pub fn Scene.teaches(self, topic: Word) -> Bool { @marks.any(mark => mark.topic == topic) }
-
-// Returns the round in which each topic is learned, by a player who can only hear these scenes.
-pub fn rounds_of(scenes: [Scene]) -> Map<Word, Int> {
-  var known = Map<Word, Int>()
-  for round in 0..topic_words.size {
-    heard = scenes.filter(scene => scene.needs.all(word => known.has(word)))
-    for mark in heard.flat_map(scene => scene.marks) {
-      if not known.has(mark.topic) { known[mark.topic] = round }
-    }
-  }
-
-  known
-}
-
-test "the games reach the hard cases" {
-  var deep = 0, wide = 0, cut_off = 0, mixed = 0
-  for seed in 0..200 {
-    game = Game(u64(seed))
-    known = rounds_of(game.scenes)
-    if known.any((_, round) => round >= 3) { deep += 1 }
-    for index, scene in game.scenes {
-      is_essential = rounds_of(game.scenes[..index] + game.scenes[index + 1..]).size < known.size
-      if is_essential and scene.needs.size >= 3 { wide += 1 }
-      if scene.needs.any(need => known.has(need)) and scene.needs.any(need => not known.has(need)) {
-        cut_off += 1
-      }
-
-      mixed += scene.marks.count(
-        mark => game.complaints.any(each => each.line == mark.wording.line)
-      )
-    }
-  }
-
-  expect deep >= 10 and wide >= 10 and cut_off >= 10 and mixed >= 10
-}
