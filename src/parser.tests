@@ -1,4 +1,6 @@
+import random
 import ./games { Game }
+import ./rounds
 
 fn topic_names(text: Str) -> List<Text> { parse(text).script.topics.map(topic => topic.name) }
 
@@ -103,4 +105,92 @@ test "a game is read as it was written" (seed: u64) {
 
   expect parsed.broken_marks.map(mark => (mark.line, mark.column, "{mark.fault.message}"))
     == game.complaints.map(each => (each.line, each.column, each.message))
+}
+
+data Reading {
+  highlights: List<(Int, Text, Text)> = [],  // The line, the wording and the topic.
+  broken_marks: List<BrokenMark> = [],
+  plain_texts: List<(Int, Text)> = [],
+}
+
+// Reads a line as README.md describes it, by looking at each bracket's neighbors.
+fn Reading.add_line(edit self, text: Str, line: Int) {
+  chars = text.char_list().map(char => "{char}")
+  var marks = List<Int>()
+  for at, char in chars {
+    if char is "[" | "]" and (at == 0 or chars[at - 1] != "\\") { marks.push(at) }
+  }
+
+  var outside = copy chars
+  for index, at in marks {
+    column = at + 1
+    if chars[at] == "]" {
+      if index == 0 or chars[marks[index - 1]] == "]" {
+        @broken_marks.push(BrokenMark { line, column, fault: :unopened })
+      }
+    } else if marks.get(index + 1) is some(close) and chars[close] == "]" {
+      inside = chars[at + 1..close].join("")
+      parts = inside.split('|').map(part => part.words().list().join(" "))
+      if parts.size > 2 {
+        @broken_marks.push(BrokenMark { line, column, fault: :extra_bar })
+      } else if parts.has("") {
+        @broken_marks.push(BrokenMark { line, column, fault: :blank })
+      } else {
+        @highlights.push((line, parts[0], parts[parts.size - 1]))
+        for hidden in at..=close { outside[hidden] = "\n" }
+      }
+    } else {
+      @broken_marks.push(BrokenMark { line, column, fault: :unclosed })
+    }
+  }
+
+  for plain in outside.join("").lines() {
+    if not plain.is_blank() { @plain_texts.push((line, plain)) }
+  }
+}
+
+// The lines are an opening scene, and then there's a reply about `a` and one about `ñ`.
+fn check_against_slow_reader(lines: [Text]) {
+  var expected = Reading {}
+  for index, text in lines { expected.add_line(text, index + 1) }
+  parsed = parse(lines.join("\n") + "\n> X: a\n> X: ñ")
+  topics = parsed.script.topics
+  highlights = parsed.script.passages[0].highlights
+  expect expected == Reading {
+    highlights: highlights.map(each => (each.line, each.wording, topics[each.topic].name)),
+    broken_marks: parsed.broken_marks,
+    plain_texts: parsed.plain_texts.map(plain => (plain.line, plain.text)),
+  }
+
+  progress = rounds.play(parsed.script)
+  taught = Set.of(expected.highlights.map(each => each.2))
+  for id, topic in topics { expect progress.knows(id) == taught.has(topic.name) }
+  expect progress.has_heard(1) == taught.has("a")
+  expect progress.has_heard(2) == taught.has("ñ")
+}
+
+table Scrap | text: Str {
+  open      | "["
+  close     | "]"
+  bar       | "|"
+  backslash | "\\"
+  space     | " "
+  letter    | "ñ"
+  highlight | "[a]"
+  hiding    | "[a|ñ]"
+}
+
+test "every short line is read as by the slow reader" {
+  var line = ""
+  for _ in 0..each(0..=4) { line.add(each(Scrap.all).text) }
+  check_against_slow_reader([line])
+}
+
+test "good and broken marks on the same lines are read as by the slow reader" (seed: u64) {
+  var rng = random.new(seed), lines = List<Text>.filled(1 + rng.below(3), "")
+  for edit line in lines {
+    for _ in 0..rng.below(16) { line.add(Scrap.all[rng.below(Scrap.all.size)].text) }
+  }
+
+  check_against_slow_reader(lines)
 }
