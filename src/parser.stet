@@ -14,6 +14,7 @@ pub table MarkFault | message: Str {
 // A script with one of these faults is refused, since a guess could give a wrong trail.
 pub table LineFault | message: Str {
   not_utf8          | "this isn't UTF-8 text"
+  lone_return       | "lines have to end with LF or CR LF, and not CR alone"
   no_colon          | "a heading needs a colon, as in `> Rosa: faro`"
   no_character      | "the heading names no character"
   blank_topic       | "the heading is missing a topic"
@@ -43,8 +44,7 @@ pub fn parse(input: [u8]) -> Parsed {
   }
 
   var bad_lines = List<BadLine>()
-  without_byte_order_mark = input.strip_prefix("\u{feff}") else input
-  for index, bytes in without_byte_order_mark.split('\n').list() {
+  for index, bytes in input.split('\n').list() {
     line = index + 1
     parser.read_line(bytes, line) catch fault { bad_lines.push(BadLine { line, fault }) }
   }
@@ -54,9 +54,13 @@ pub fn parse(input: [u8]) -> Parsed {
   parser.parsed
 }
 
+// Any line may start with a byte order mark, since a script may be several files joined together.
+fn line_text(bytes: [u8]) -> Str? { (try bytes.utf8()).trim_prefix("\u{feff}") }
+
 fn Parser.read_line(edit self, bytes: [u8], line: Int) {
-  text = bytes.utf8() else fail LineFault.not_utf8
+  text = line_text(bytes) else fail LineFault.not_utf8
   trimmed = unicode.trim(text)
+  if trimmed.has('\r') { fail LineFault.lone_return }
   if trimmed.strip_prefix(">") is some(heading) {
     @start_reply(heading, line)
   } else if not trimmed.starts_with("#") {

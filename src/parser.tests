@@ -33,6 +33,18 @@ test "a byte order mark doesn't hide a comment" {
   expect topic_names("\u{feff}# [nota]").is_empty()
 }
 
+test "a byte order mark doesn't hide a heading where two files were joined" {
+  parsed = parse("\u{feff}[a]\r\n" + "\u{feff}> X: never\r\n[b]\r\n")
+  expect parsed.script.passages.map(passage => passage.highlights.size) == [1, 1]
+}
+
+test "lines that end with CR alone are refused, and not read as one" {
+  text = each("[a]\r> X: never\r[b]", "[a\rb]", "# nota\r> X: a\n[b]", "> X: a\r> Y: b")
+  var refused = List<BadLine>()
+  _ = parse(text) catch bad { refused = bad.lines }
+  expect refused == [BadLine { line: 1, fault: :lone_return }]
+}
+
 test "an unclosed highlight isn't closed by a later line" {
   parsed = parse("Hola.\n¿Y el [faro\nviejo]?")
   expect parsed.script.topics.is_empty()
