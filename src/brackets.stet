@@ -27,6 +27,10 @@ pub spec fn is_unclosed(line: [u8], open: Int) -> Bool {
   stands_at(line, open, '[') and every close in 0..line.size { not is_pair(line, open, close) }
 }
 
+pub spec fn is_unopened(line: [u8], close: Int) -> Bool {
+  stands_at(line, close, ']') and every open in 0..close { not is_pair(line, open, close) }
+}
+
 pub spec fn accounts_for(found: Brackets, open: Int) -> Bool {
   (any at in found.unclosed { at == open }) or any pair in found.pairs { pair.open == open }
 }
@@ -41,8 +45,25 @@ pub fn pair_up(line: [u8]) -> Brackets {
     if stands_at(line, at, '[') { accounts_for(result, at) }
   }
 
-  // None is called unclosed by mistake.
+  // So no pair is either, and they come in order.
+  claim every pair: Pair {
+    if is_pair(line, pair.open, pair.close) { result.pairs.has(pair) }
+  }
+
+  claim every later in 0..result.pairs.size {
+    every earlier in 0..later { result.pairs[earlier].close < result.pairs[later].open }
+  }
+
+  // Exactly the brackets that have no partner are listed.
   claim every at in result.unclosed { is_unclosed(line, at) }
+  claim every at in 0..line.size {
+    if is_unclosed(line, at) { result.unclosed.has(at) }
+  }
+
+  claim every at in result.unopened { is_unopened(line, at) }
+  claim every at in 0..line.size {
+    if is_unopened(line, at) { result.unopened.has(at) }
+  }
 
   var found = Brackets {}
   var pending: Size? = none
@@ -53,6 +74,15 @@ pub fn pair_up(line: [u8]) -> Brackets {
 
     invariant every open in 0..at {
       if stands_at(line, open, '[') { pending == open or accounts_for(found, open) }
+    }
+
+    invariant every pair in found.pairs { pair.close < (pending else at) }
+    invariant every open in 0..at {
+      if stands_at(line, open, '[') and has_no_bracket(line, open + 1, at) { pending == open }
+    }
+
+    invariant every close in 0..at {
+      if is_unopened(line, close) { found.unopened.has(close) }
     }
 
     if at > 0 and line[at - 1] == '\\' { continue }

@@ -1,7 +1,7 @@
 // Reads a script's text. README.md describes the format.
 import unicode
 import ./brackets
-import ./script { Highlight, Passage, PassageId, Script, TopicId, single_spaced }
+import ./script { Highlight, PassageId, Script, TopicId, single_spaced }
 
 // A mark with one of these faults stays ordinary text.
 pub table MarkFault | message: Str {
@@ -35,29 +35,21 @@ pub data Parsed {
   plain_texts: List<PlainText> = [],
 }
 
-type Parser { parsed: Parsed, passage: Passage }
-
 pub fn parse(input: [u8]) -> Parsed {
-  var parser = Parser {
-    parsed: Parsed { script: Script() },
-    passage: Passage { origin: :opening_scene, needs: [], highlights: [] },
-  }
-
-  var bad_lines = List<BadLine>()
+  var parsed = Parsed { script: Script() }, bad_lines = List<BadLine>()
   for index, bytes in input.split('\n').list() {
     line = index + 1
-    parser.read_line(bytes, line) catch fault { bad_lines.push(BadLine { line, fault }) }
+    parsed.read_line(bytes, line) catch fault { bad_lines.push(BadLine { line, fault }) }
   }
 
   if not bad_lines.is_empty() { fail BadScript { lines: bad_lines } }
-  parser.parsed.script.add(parser.passage)
-  parser.parsed
+  parsed
 }
 
 // Any line may start with a byte order mark, since a script may be several files joined together.
 fn line_text(bytes: [u8]) -> Str? { (try bytes.utf8()).trim_prefix("\u{feff}") }
 
-fn Parser.read_line(edit self, bytes: [u8], line: Int) {
+fn Parsed.read_line(edit self, bytes: [u8], line: Int) {
   text = line_text(bytes) else fail LineFault.not_utf8
   trimmed = unicode.trim(text)
   if trimmed.has('\r') { fail LineFault.lone_return }
@@ -68,7 +60,7 @@ fn Parser.read_line(edit self, bytes: [u8], line: Int) {
   }
 }
 
-fn Parser.start_reply(edit self, heading: Str, line: Int) {
+fn Parsed.start_reply(edit self, heading: Str, line: Int) {
   (before, some(topics)) = heading.cut(':') else fail LineFault.no_colon
   character = single_spaced(before)
   if character.is_empty() { fail LineFault.no_character }
@@ -77,14 +69,13 @@ fn Parser.start_reply(edit self, heading: Str, line: Int) {
   var needs = Set<TopicId>()
   for name in topics.split('+') {
     if unicode.trim(name).is_empty() { fail LineFault.blank_topic }
-    needs.add(@parsed.script.topic_named(name))
+    needs.add(@script.topic_named(name))
   }
 
-  reply = Passage { origin: :reply(character, line), needs: needs.keys(), highlights: [] }
-  @parsed.script.add(replace(edit @passage, reply))
+  @script.start_reply(character, line, needs.keys())
 }
 
-fn Parser.read_dialogue(edit self, text: Str, line: Int) {
+fn Parsed.read_dialogue(edit self, text: Str, line: Int) {
   found = brackets.pair_up(text)
   var faults = found.unclosed.map(at => (at, MarkFault.unclosed))
     + found.unopened.map(at => (at, MarkFault.unopened))
@@ -96,7 +87,8 @@ fn Parser.read_dialogue(edit self, text: Str, line: Int) {
       continue
     }
 
-    @passage.highlights.push(Highlight { topic: @parsed.script.topic_named(name), wording, line })
+    topic = @script.topic_named(name)
+    @script.add_highlight(Highlight { topic, wording, line })
     @keep_plain(text[plain_start..pair.open], line)
     plain_start = pair.close + 1
   }
@@ -105,18 +97,18 @@ fn Parser.read_dialogue(edit self, text: Str, line: Int) {
   @report_faults(faults, text, line)
 }
 
-fn Parser.keep_plain(edit self, text: Str, line: Int) {
-  passage = @parsed.script.passages.size  // The current passage is the next to be added.
-  if not text.is_blank() { @parsed.plain_texts.push(PlainText { passage, line, text }) }
+fn Parsed.keep_plain(edit self, text: Str, line: Int) {
+  passage = @script.passages.size - 1
+  if not text.is_blank() { @plain_texts.push(PlainText { passage, line, text }) }
 }
 
 // Each fault comes with its byte offset in `text`.
-fn Parser.report_faults(edit self, faults: [(Size, MarkFault)], text: Str, line: Int) {
+fn Parsed.report_faults(edit self, faults: [(Size, MarkFault)], text: Str, line: Int) {
   var column = 1, counted = 0
   for (at, fault) in faults.sorted_by(entry => entry.0) {
     column += text[counted..at].char_count()
     counted = at
-    @parsed.broken_marks.push(BrokenMark { line, column, fault })
+    @broken_marks.push(BrokenMark { line, column, fault })
   }
 }
 

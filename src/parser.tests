@@ -1,6 +1,7 @@
 import random
 import ./games { Game }
 import ./rounds
+import ./script { Passage }
 
 fn topic_names(text: Str) -> List<Text> { parse(text).script.topics.map(topic => topic.name) }
 

@@ -2,7 +2,7 @@
 // every reply whose topics were all learned in earlier ones.
 part proofs/rounds
 
-import ./script { Passage, PassageId, Script, TopicId }
+import ./script { Passage, PassageId, Script, TopicId, opening_scene }
 
 // Where and when a topic is first learned.
 pub data Lesson { passage: PassageId, round: Int }
@@ -66,6 +66,9 @@ pub fn play(script: Script) -> Progress {
     result.has_heard(id) == every need in passage.needs { result.knows(need) }
   }
 
+  // The player starts with the opening scene, and with nothing else.
+  claim every id in 0..script.passages.size { (result.heard_in[id] == 0) == (id == opening_scene) }
+
   play_without(script, Set())
 }
 
@@ -113,6 +116,13 @@ fn play_round(
     invariant every done in candidates[..at] { not is_due(script, skipped, progress, done, round) }
 
     hear_if_due(script, skipped, edit progress, Lesson { passage: id, round }, edit next)
+  }
+
+  // Without this, the proof takes a long search.
+  prove every id in 0..script.passages.size {
+    if is_due(script, skipped, progress, id, round + 1) { next.has(id) }
+  } by {
+    newly_due_is_queued(script, skipped, progress, next, id, round)
   }
 
   next.keys().sorted()

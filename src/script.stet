@@ -19,9 +19,15 @@ pub data Passage { origin: Origin, needs: List<TopicId>, highlights: List<Highli
 
 pub type Script {
   pub readonly topics: List<Topic> = [],
-  pub readonly passages: List<Passage> = [],
+  pub readonly passages: List<Passage>,
   topic_by_key: Map<Text, TopicId> = Map(),
 }
+  // The opening scene comes first, and it's the only passage that the player gets for nothing.
+  claim @passages.size > 0
+  claim every id, passage in @passages {
+    (passage.origin is :opening_scene) == (id == opening_scene)
+      and passage.needs.is_empty() == (id == opening_scene)
+  }
   claim every _, topic in @topic_by_key { topic < @topics.size }
   claim every passage in @passages {
     every highlight in passage.highlights { highlight.topic < @topics.size }
@@ -33,7 +39,9 @@ pub type Script {
     every need in passage.needs { need < @topics.size and @topics[need].needed_by.has(id) }
   }
 
-pub fn Script.new() -> Script { Script {} }
+pub fn Script.new() -> Script {
+  Script { passages: [Passage { origin: :opening_scene, needs: [], highlights: [] }] }
+}
 
 pub fn single_spaced(text: Str) -> Text { unicode.words(text).join(" ") }
 
@@ -50,17 +58,24 @@ pub fn Script.topic_named(edit self, name: Str) -> TopicId {
   @topics.size - 1
 }
 
-pub fn Script.add(edit self, take passage: Passage) {
-  require every need in passage.needs { need < @topics.size }
-  require every highlight in passage.highlights { highlight.topic < @topics.size }
+pub fn Script.start_reply(edit self, character: Str, line: Int, take needs: List<TopicId>) {
+  require not needs.is_empty()
+  require every need in needs { need < @topics.size }
 
-  for at, need in passage.needs {
-    invariant every topic in passage.needs[..at] { @topics[topic].needed_by.has(@passages.size) }
+  for at, need in needs {
+    invariant every topic in needs[..at] { @topics[topic].needed_by.has(@passages.size) }
 
     @topics[need].needed_by.push(@passages.size)
   }
 
-  @passages.push(passage)
+  @passages.push(Passage { origin: :reply(character, line), needs, highlights: [] })
+}
+
+// Adds it to the passage that was started last.
+pub fn Script.add_highlight(edit self, take highlight: Highlight) {
+  require highlight.topic < @topics.size
+
+  @passages[@passages.size - 1].highlights.push(highlight)
 }
 
 pub fn Passage.teaches(self, topic: TopicId) -> Bool {

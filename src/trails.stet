@@ -1,6 +1,6 @@
 // Finds the passages that a player has to hear, in order, to learn a topic.
 import ./rounds { Lesson, Progress }
-import ./script { PassageId, Script, TopicId }
+import ./script { PassageId, Script, TopicId, opening_scene }
 
 // Whether the earlier steps teach all that each step needs.
 pub spec fn works(script: Script, trail: [Lesson]) -> Bool {
@@ -18,12 +18,18 @@ pub fn trail_to(script: Script, progress: Progress, topic: TopicId) -> List<Less
   claim (result is not none) == progress.knows(topic)
   claim if result is some(trail) {
     works(script, trail)
+      and trail.first()?.passage == opening_scene
       and trail.last() is some(last)
       and script.passages[last.passage].teaches(topic)
   }
 
   goal = try progress.lessons[topic]
-  leading_to(script, progress, goal).sorted_by(lesson => (lesson.round, lesson.passage))
+  trail = leading_to(script, progress, goal).sorted_by(lesson => (lesson.round, lesson.passage))
+
+  // Nothing comes before the first step, so it can't need anything.
+  prove works(script, trail)
+  prove script.passages[trail[0].passage].needs.first() is none
+  trail
 }
 
 // Returns the goal and every lesson that it rests on, each once.

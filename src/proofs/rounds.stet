@@ -90,3 +90,18 @@ spec fn only_adds(before: [Lesson?], after: [Lesson?], lesson: Lesson) -> Bool {
     after[topic] == before[topic] or (before[topic] is none and after[topic] == lesson)
   }
 }
+
+// A passage that only now becomes due needs a topic from this round.
+proof fn newly_due_is_queued(
+  script: Script,
+  skipped: Set<PassageId>,
+  progress: Progress,
+  next: Set<PassageId>,
+  id: Int,
+  round: Int,
+) {
+  require has_queued(script, progress.lessons, next, round)
+  require is_due(script, skipped, progress, id, round + 1)
+  require not is_due(script, skipped, progress, id, round)
+  claim next.has(id)
+}
