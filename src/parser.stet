@@ -1,15 +1,7 @@
 // Reads a script's text. README.md describes the format.
 import unicode
-import ./brackets
+import ./dialogue { Fault, MarkFault, mark_at }
 import ./script { Highlight, PassageId, Script, TopicId, single_spaced }
-
-// A mark with one of these faults stays ordinary text.
-pub table MarkFault | message: Str {
-  unclosed          | "this [ is never closed"
-  unopened          | "this ] closes nothing"
-  blank             | "this highlight has a blank wording or topic"
-  extra_bar         | "this highlight has more than one |"
-}
 
 // A script with one of these faults is refused, since a guess could give a wrong trail.
 pub table LineFault | message: Str {
@@ -76,48 +68,53 @@ fn Parsed.start_reply(edit self, heading: Str, line: Int) {
 }
 
 fn Parsed.read_dialogue(edit self, text: Str, line: Int) {
-  found = brackets.pair_up(text)
-  var faults = found.unclosed.map(at => (at, MarkFault.unclosed))
-    + found.unopened.map(at => (at, MarkFault.unopened))
-
-  var plain_start = 0
-  for pair in found.pairs {
-    (wording, name) = split_mark(text[pair.open + 1..pair.close]) catch fault {
-      faults.push((pair.open, fault))
-      continue
-    }
-
-    topic = @script.topic_named(name)
-    @script.add_highlight(Highlight { topic, wording, line })
-    @keep_plain(text[plain_start..pair.open], line)
-    plain_start = pair.close + 1
+  found = dialogue.read(text)
+  for pair in found.highlights {
+    mark = mark_at(text, pair)
+    topic = @script.topic_named(mark.name)
+    @script.add_highlight(Highlight { topic, wording: single_spaced(mark.wording), line })
   }
 
-  @keep_plain(text[plain_start..], line)
-  @report_faults(faults, text, line)
-}
-
-fn Parsed.keep_plain(edit self, text: Str, line: Int) {
   passage = @script.passages.size - 1
-  if not text.is_blank() { @plain_texts.push(PlainText { passage, line, text }) }
-}
-
-// Each fault comes with its byte offset in `text`.
-fn Parsed.report_faults(edit self, faults: [(Size, MarkFault)], text: Str, line: Int) {
-  var column = 1, counted = 0
-  for (at, fault) in faults.sorted_by(entry => entry.0) {
-    column += text[counted..at].char_count()
-    counted = at
-    @broken_marks.push(BrokenMark { line, column, fault })
+  for span in found.plain {
+    plain = text[span.start..span.end]
+    if not plain.is_blank() { @plain_texts.push(PlainText { passage, line, text: plain }) }
   }
+
+  @broken_marks.append(locate(found.faults, text, line))
 }
 
-// Returns the wording and the topic's name from the inside of `[wording|topic]` or `[topic]`.
-fn split_mark(inside: Str) -> (Text, Str) {
-  (shown, hidden) = inside.cut('|')
-  wording = single_spaced(shown)
-  name = unicode.trim(hidden else shown)
-  if name.has('|') { fail MarkFault.extra_bar }
-  if wording.is_empty() or name.is_empty() { fail MarkFault.blank }
-  (wording, name)
+spec fn reports(mark: BrokenMark, found: Fault, text: Str, line: Int) -> Bool {
+  mark.line == line
+    and mark.fault == found.fault
+    and found.at <= text.size
+    and mark.column == text.bytes[..found.at].char_count() + 1
+}
+
+// Counts on from one fault to the next, so that a long line is only counted once.
+fn locate(faults: [Fault], text: Str, line: Int) -> List<BrokenMark> {
+  claim result.size == faults.size
+  claim every index in 0..faults.size { reports(result[index], faults[index], text, line) }
+
+  var marks = List<BrokenMark>(), column = 1, counted = 0
+  for done, found in faults {
+    invariant marks.size == done
+    invariant every index in 0..done { reports(marks[index], faults[index], text, line) }
+    invariant column == text.bytes[..counted].char_count() + 1
+
+    column += text[counted..found.at].char_count()
+    proof chars_add_up(text, counted, found.at)
+    counted = found.at
+    marks.push(BrokenMark { line, column, fault: found.fault })
+  }
+
+  marks
+}
+
+proof fn chars_add_up(text: [u8], middle: Int, end: Int) {
+  require 0 <= middle <= end <= text.size
+  claim text[..end].char_count() == text[..middle].char_count() + text[middle..end].char_count()
+  decreases end
+
+  if middle < end { chars_add_up(text, middle, end - 1) }
 }
