@@ -1,5 +1,6 @@
 import random
 import ./games { Game }
+import ./lines { BadLine }
 import ./rounds
 import ./script { Passage }
 

@@ -1,0 +1,65 @@
+// Splits a script into headings, comments and lines of dialogue.
+import unicode
+
+// A script with one of these faults is refused, since a guess could give a wrong trail.
+pub table LineFault | message: Str {
+  not_utf8          | "this isn't UTF-8 text"
+  lone_return       | "lines have to end with LF or CR LF, and not CR alone"
+  no_colon          | "a heading needs a colon, as in `> Rosa: faro`"
+  no_character      | "the heading names no character"
+  blank_topic       | "the heading is missing a topic"
+  mark_in_heading   | "a heading's topics are written without [, ] or |"
+}
+
+// Lines count from 1.
+pub data BadLine { line: Int, fault: LineFault }
+pub data BadScript { lines: List<BadLine> }
+
+pub data Heading { character: Str, names: List<Str> }
+pub type Line = heading(Heading) | comment | dialogue(Str)
+
+pub fn split(input: [u8]) -> List<Line> {
+  // No line is lost or moved, and a script is only refused for a bad one.
+  spec parts = input.parts('\n')
+  claim fails == any bytes in parts { classify(bytes) fails _ }
+  claim if succeeds {
+    result.size == parts.size and every index, line in result { classify(parts[index]) == line }
+  }
+
+  var lines = List<Line>(), bad_lines = List<BadLine>()
+  for index, bytes in input.split('\n').list() {
+    invariant bad_lines.is_empty() == every done in parts[..index] { not classify(done) fails _ }
+    invariant if bad_lines.is_empty() {
+      lines.size == index and every done, line in lines { classify(parts[done]) == line }
+    }
+
+    line = classify(bytes) catch fault {
+      bad_lines.push(BadLine { line: index + 1, fault })
+      continue
+    }
+
+    lines.push(line)
+  }
+
+  if not bad_lines.is_empty() { fail BadScript { lines: bad_lines } }
+  lines
+}
+
+pub fn classify(bytes: [u8]) -> Line {
+  // Any line may start with a byte order mark, since a script may be several files joined together.
+  text = (bytes.utf8() else fail LineFault.not_utf8).trim_prefix("\u{feff}")
+  trimmed = unicode.trim(text)
+  if trimmed.has('\r') { fail LineFault.lone_return }
+  if trimmed.strip_prefix(">") is some(heading) { return :heading(read_heading(heading)) }
+  if trimmed.starts_with("#") { :comment } else { :dialogue(text) }
+}
+
+fn read_heading(text: Str) -> Heading {
+  (character, some(topics)) = text.cut(':') else fail LineFault.no_colon
+  if unicode.trim(character).is_empty() { fail LineFault.no_character }
+  if topics.bytes.any(byte => byte is '[' | ']' | '|') { fail LineFault.mark_in_heading }
+
+  names = topics.split('+').list()
+  if names.any(name => unicode.trim(name).is_empty()) { fail LineFault.blank_topic }
+  Heading { character, names }
+}
