@@ -55,7 +55,8 @@ pub spec fn is_fault(text: Str, found: Fault) -> Bool {
 
 // The span holds this position, and goes on to the next `[` at least, or else to the line's end.
 pub spec fn runs_from(text: Str, span: Span, at: Int) -> Bool {
-  span.start <= at < span.end and (span.end == text.size or stands_at(text, span.end, '['))
+  span.start <= at < span.end <= text.size
+    and (span.end == text.size or stands_at(text, span.end, '['))
 }
 
 pub fn read(text: Str) -> Dialogue {

@@ -1,6 +1,10 @@
 // Reads a script's text. README.md describes the format.
-import ./dialogue { Fault, MarkFault, mark_at }
-import ./lines { Heading }
+part proofs/parser
+
+import ./brackets { Pair }
+import ./dialogue { Fault, MarkFault, Span, mark_at }
+import ./faithful
+import ./lines { Heading, Line }
 import ./script { Highlight, PassageId, Script, TopicId, single_spaced }
 
 // Lines and columns count from 1, and columns count characters.
@@ -16,11 +20,33 @@ pub data Parsed {
 }
 
 pub fn parse(input: [u8]) -> Parsed {
+  claim fails == (lines.split(input) fails _)
+  claim if succeeds {
+    lines.split(input) returns all and faithful.is_read_up_to(all, all.size, result)
+  }
+
+  all = lines.split(input)
   var parsed = Parsed { script: Script() }
-  for index, line in lines.split(input) {
+  for index, line in all {
+    invariant faithful.is_read_up_to(all, index, parsed)
+
+    spec before = parsed
     match line {
-      :heading(heading) => parsed.start_reply(heading, index + 1)
-      :dialogue(text) => parsed.read_dialogue(text, index + 1)
+      :heading(heading) => {
+        start_reply(edit parsed.script, heading, index + 1)
+        proof after_heading(all, index, heading, before.script, parsed.script)
+      }
+      :dialogue(text) => {
+        found = dialogue.read(text)
+        add_highlights(edit parsed.script, found.highlights, text, index + 1)
+        proof after_highlights(all, index, text, found.highlights, before.script, parsed.script)
+        marks = locate(found.faults, text, index + 1)
+        proof after_faults(all, index, text, found.faults, before.broken_marks, marks)
+        parsed.broken_marks.append(marks)
+        plain = plain_texts(found.plain, text, parsed.script.passages.size - 1, index + 1)
+        proof after_plain(all, index, text, before.plain_texts, plain)
+        parsed.plain_texts.append(plain)
+      }
       :comment => {}
     }
   }
@@ -28,45 +54,84 @@ pub fn parse(input: [u8]) -> Parsed {
   parsed
 }
 
-fn Parsed.start_reply(edit self, heading: Heading, line: Int) {
+fn start_reply(edit script: Script, heading: Heading, line: Int) {
+  claim adds_reply(old script, script, heading, line)
+
   var needs = Set<TopicId>()
-  for name in heading.names { needs.add(@script.topic_named(name)) }
-  @script.start_reply(single_spaced(heading.character), line, needs.keys())
+  for done, name in heading.names {
+    invariant script.keeps_names_of(old script) and script.passages == old script.passages
+    invariant every each in heading.names[..done] {
+      any need in needs { script.is_named(need, each) }
+    }
+
+    invariant every need in needs {
+      any each in heading.names { script.is_named(need, each) }
+    }
+
+    needs.add(script.topic_named(name))
+  }
+
+  script.start_reply(single_spaced(heading.character), line, needs.keys())
 }
 
-fn Parsed.read_dialogue(edit self, text: Str, line: Int) {
-  found = dialogue.read(text)
-  for pair in found.highlights {
+fn add_highlights(edit script: Script, pairs: [Pair], text: Str, line: Int) {
+  proved require every pair in pairs { dialogue.is_highlight(text, pair) }
+  claim adds_highlights(old script, script, pairs, text, line)
+
+  for done, pair in pairs {
+    invariant adds_highlights(old script, script, pairs[..done], text, line)
+
     mark = mark_at(text, pair)
-    topic = @script.topic_named(mark.name)
-    @script.add_highlight(Highlight { topic, wording: single_spaced(mark.wording), line })
+    topic = script.topic_named(mark.name)
+    script.add_highlight(Highlight { topic, wording: single_spaced(mark.wording), line })
   }
-
-  passage = @script.passages.size - 1
-  for span in found.plain {
-    plain = text[span.start..span.end]
-    if not plain.is_blank() { @plain_texts.push(PlainText { passage, line, text: plain }) }
-  }
-
-  @broken_marks.append(locate(found.faults, text, line))
 }
 
-spec fn reports(mark: BrokenMark, found: Fault, text: Str, line: Int) -> Bool {
-  mark.line == line
-    and mark.fault == found.fault
-    and found.at <= text.size
-    and mark.column == text.bytes[..found.at].char_count() + 1
+fn plain_texts(spans: [Span], text: Str, passage: PassageId, line: Int) -> List<PlainText> {
+  proved require every at in 0..text.size {
+    if brackets.is_unclosed(text, at) {
+      any span in spans { dialogue.runs_from(text, span, at) }
+    }
+  }
+
+  claim faithful.keeps_unclosed_of(result, passage, text, line)
+
+  var kept = List<PlainText>()
+  for done, span in spans {
+    invariant every each in spans[..done] {
+      every at in 0..text.size {
+        if brackets.is_unclosed(text, at) and dialogue.runs_from(text, each, at) {
+          any plain in kept {
+            plain.passage == passage
+              and plain.line == line
+              and plain.text.bytes == text.bytes[each.start..each.end]
+          }
+        }
+      }
+    }
+
+    stretch = text[span.start..span.end]
+    prove every at in span.start..span.end {
+      if text[at] == '[' { not stretch.is_blank() }
+    } by {
+      bracket_is_not_blank(stretch, at - span.start)
+    }
+
+    if not stretch.is_blank() { kept.push(PlainText { passage, line, text: stretch }) }
+  }
+
+  kept
 }
 
 // Counts on from one fault to the next, so that a long line is only counted once.
 fn locate(faults: [Fault], text: Str, line: Int) -> List<BrokenMark> {
   claim result.size == faults.size
-  claim every index in 0..faults.size { reports(result[index], faults[index], text, line) }
+  claim every index in 0..faults.size { faithful.reports(result[index], faults[index], text, line) }
 
   var marks = List<BrokenMark>(), column = 1, counted = 0
   for done, found in faults {
     invariant marks.size == done
-    invariant every index in 0..done { reports(marks[index], faults[index], text, line) }
+    invariant every index in 0..done { faithful.reports(marks[index], faults[index], text, line) }
     invariant column == text.bytes[..counted].char_count() + 1
 
     column += text[counted..found.at].char_count()
@@ -76,12 +141,4 @@ fn locate(faults: [Fault], text: Str, line: Int) -> List<BrokenMark> {
   }
 
   marks
-}
-
-proof fn chars_add_up(text: [u8], middle: Int, end: Int) {
-  require 0 <= middle <= end <= text.size
-  claim text[..end].char_count() == text[..middle].char_count() + text[middle..end].char_count()
-  decreases end
-
-  if middle < end { chars_add_up(text, middle, end - 1) }
 }

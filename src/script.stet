@@ -29,6 +29,13 @@ pub type Script {
       and passage.needs.is_empty() == (id == opening_scene)
   }
   claim every _, topic in @topic_by_key { topic < @topics.size }
+
+  // Names with different keys are never the same topic.
+  claim every key, topic in @topic_by_key {
+    every other_key, other in @topic_by_key {
+      if topic == other { key == other_key }
+    }
+  }
   claim every passage in @passages {
     every highlight in passage.highlights { highlight.topic < @topics.size }
   }
@@ -45,11 +52,30 @@ pub fn Script.new() -> Script {
 
 pub fn single_spaced(text: Str) -> Text { unicode.words(text).join(" ") }
 
+pub spec fn is_single_spaced(spaced: Str, text: Str) -> Bool {
+  single_spaced(text) returns _ and single_spaced(text) == spaced
+}
+
 // Case and spacing don't matter in a topic's name. Accents do, since "papa" isn't "papá".
 pub fn topic_key(name: Str) -> Text { unicode.name_key(single_spaced(name)) }
 
+pub spec fn Script.is_named(self, topic: Int, name: Str) -> Bool {
+  topic_key(name) returns _ and @topic_by_key.get(topic_key(name)) is some(found) and found == topic
+}
+
+pub spec fn Script.keeps_names_of(self, earlier: Script) -> Bool {
+  every topic: TopicId {
+    every name: Str {
+      if earlier.is_named(topic, name) { @is_named(topic, name) }
+    }
+  }
+}
+
 // Returns the topic with this name, and adds it if it's new.
 pub fn Script.topic_named(edit self, name: Str) -> TopicId {
+  claim @is_named(result, name) and @keeps_names_of(old self)
+  claim @passages == old @passages
+
   key = topic_key(name)
   if @topic_by_key.get(key) is some(topic) { return topic }
 
@@ -61,6 +87,10 @@ pub fn Script.topic_named(edit self, name: Str) -> TopicId {
 pub fn Script.start_reply(edit self, character: Str, line: Int, take needs: List<TopicId>) {
   require not needs.is_empty()
   require every need in needs { need < @topics.size }
+  claim @keeps_names_of(old self)
+  claim @passages
+    == old @passages
+      + [Passage { origin: :reply(character, line), needs: old needs, highlights: [] }]
 
   for at, need in needs {
     invariant every topic in needs[..at] { @topics[topic].needed_by.has(@passages.size) }
@@ -71,9 +101,22 @@ pub fn Script.start_reply(edit self, character: Str, line: Int, take needs: List
   @passages.push(Passage { origin: :reply(character, line), needs, highlights: [] })
 }
 
+pub spec fn Script.last_highlights(self) -> [Highlight] { @passages[@passages.size - 1].highlights }
+
+// The passages are as they were, but for the last one's highlights.
+pub spec fn Script.grows_last_passage_of(self, earlier: Script) -> Bool {
+  @passages.size == earlier.passages.size and every id, passage in @passages {
+    passage.origin == earlier.passages[id].origin
+      and passage.needs == earlier.passages[id].needs
+      and (id == @passages.size - 1 or passage.highlights == earlier.passages[id].highlights)
+  }
+}
+
 // Adds it to the passage that was started last.
 pub fn Script.add_highlight(edit self, take highlight: Highlight) {
   require highlight.topic < @topics.size
+  claim @keeps_names_of(old self) and @grows_last_passage_of(old self)
+  claim @last_highlights() == (old self).last_highlights() + [old highlight]
 
   @passages[@passages.size - 1].highlights.push(highlight)
 }
