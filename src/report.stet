@@ -1,57 +1,25 @@
 // Words the findings for the writers. Each function passes whole lines to `print`.
+import ./hints
 import ./mentions { Mention }
 import ./parser { BrokenMark }
-import ./rounds { Lesson, Progress }
-import ./script { Highlight, Passage, Script, TopicId, topic_key }
-import ./trails
+import ./rounds { Progress }
+import ./script { Highlight, Passage, Script, topic_key }
 
 // Lists the topics in the order that they're learned.
 pub fn print_trails<E>(script: Script, progress: Progress, print: fn(Str) fails E) {
   proved require rounds.is_earned(script, progress)
 
-  sources = first_sources(script, progress)
+  sources = hints.first_sources(script, progress)
   print("HINT TRAILS ({sources.size})")
   for topic, _ in sources {
-    trail = trails.trail_to(script, progress, topic) else panic("a topic with a source is known")
-    print("  {script.topics[topic].name} (round {trail[trail.size - 1].round})")
-
-    // A step names only the topics that this trail has a use for.
-    useful = Set.of(trail.flat_map(step => script.passages[step.passage].needs) + [topic])
-    useful_by_step =
-      useful.keys().group_by(id => progress.lessons[id] else panic("a trail's topics are known"))
-    for index, step in trail {
-      learned = useful_by_step.get(step) else panic("each step teaches something useful")
-      topics = learned.map(
-        id => describe_highlight(script, sources.get(id) else panic("a known topic has a source"))
-      )
-      print(
-        "    {index + 1}. {describe_action(script, script.passages[step.passage])}: learn {topics.join(", ")}"
-      )
+    lesson = progress.lessons[topic] else panic("a topic with a source is known")
+    print("  {script.topics[topic].name} (round {lesson.round})")
+    for index, step in hints.steps_to(script, progress, sources, topic) {
+      action = describe_action(script, script.passages[step.passage])
+      learned = step.learned.map(highlight => describe_highlight(script, highlight))
+      print("    {index + 1}. {action}: learn {learned.join(", ")}")
     }
   }
-}
-
-// Returns the highlight that first teaches each known topic, by round and then by position.
-fn first_sources(script: Script, progress: Progress) -> Map<TopicId, Highlight> {
-  var teaching = List<(Int, Highlight)>()
-  for id, passage in script.passages {
-    for highlight in passage.highlights {
-      if progress.lessons[highlight.topic] is some(lesson) and lesson.passage == id {
-        teaching.push((lesson.round, highlight))
-      }
-    }
-  }
-
-  first_of_each_topic(teaching.sorted_by(entry => entry.0).map(entry => entry.1))
-}
-
-fn first_of_each_topic(highlights: [Highlight]) -> Map<TopicId, Highlight> {
-  var first = Map<TopicId, Highlight>()
-  for highlight in highlights {
-    if not first.has(highlight.topic) { first[highlight.topic] = highlight }
-  }
-
-  first
 }
 
 fn describe_action(script: Script, passage: Passage) -> Text {
@@ -76,7 +44,8 @@ fn describe_highlight(script: Script, highlight: Highlight) -> Text {
 }
 
 pub fn print_unreachable<E>(script: Script, progress: Progress, print: fn(Str) fails E) {
-  first_highlights = first_of_each_topic(script.passages.flat_map(passage => passage.highlights))
+  first_highlights =
+    hints.first_of_each_topic(script.passages.flat_map(passage => passage.highlights))
   print("UNREACHABLE REPLIES ({progress.unheard_count()})")
   for id, passage in script.passages {
     if progress.has_heard(id) { continue }

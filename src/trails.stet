@@ -23,6 +23,15 @@ pub fn trail_to(script: Script, progress: Progress, topic: TopicId) -> List<Less
       and script.passages[last.passage].teaches(topic)
   }
 
+  // Each topic comes from the step where it's first learned.
+  claim if result is some(trail) {
+    trail.last() == progress.lessons[topic] and every at, step in trail {
+      every need in script.passages[step.passage].needs {
+        any earlier in 0..at { progress.lessons[need] == trail[earlier] }
+      }
+    }
+  }
+
   goal = try progress.lessons[topic]
   trail = leading_to(script, progress, goal).sorted_by(lesson => (lesson.round, lesson.passage))
 

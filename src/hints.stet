@@ -1,0 +1,141 @@
+// Works out all that a printed trail says: which passages to hear, and what to pick up in each.
+import ./rounds { Lesson, Progress }
+import ./script { Highlight, PassageId, Script, TopicId }
+import ./trails
+
+// A step names only the topics that its trail has a use for.
+pub data Step { passage: PassageId, learned: List<Highlight> }
+
+pub spec fn Step.names(self, topic: TopicId) -> Bool {
+  any highlight in @learned { highlight.topic == topic }
+}
+
+// A player who picks up only what the steps name can take each step, and ends up with the goal.
+pub spec fn can_be_followed(script: Script, steps: [Step], goal: TopicId) -> Bool {
+  steps.last() is some(last) and last.names(goal) and every at, step in steps {
+    step.passage < script.passages.size
+      and (every highlight in step.learned {
+        script.passages[step.passage].highlights.has(highlight)
+      })
+      and every need in script.passages[step.passage].needs {
+        any earlier in 0..at { steps[earlier].names(need) }
+      }
+  }
+}
+
+// Each highlight is of its topic, and in the passage where that topic is first learned.
+pub spec fn are_sources(
+  script: Script,
+  progress: Progress,
+  sources: Map<TopicId, Highlight>,
+) -> Bool {
+  every topic, highlight in sources {
+    highlight.topic == topic and is_source(script, progress, highlight)
+  }
+}
+
+pub spec fn is_source(script: Script, progress: Progress, highlight: Highlight) -> Bool {
+  highlight.topic < progress.lessons.size
+    and progress.lessons[highlight.topic] is some(lesson)
+    and lesson.passage < script.passages.size
+    and script.passages[lesson.passage].highlights.has(highlight)
+}
+
+// Returns the highlight that first teaches each known topic, by round and then by position.
+pub fn first_sources(script: Script, progress: Progress) -> Map<TopicId, Highlight> {
+  proved require rounds.is_earned(script, progress)
+  claim are_sources(script, progress, result)
+  claim every topic in 0..script.topics.size { result.has(topic) == progress.knows(topic) }
+
+  var teaching = List<Highlight>()
+  for id, passage in script.passages {
+    invariant every each in teaching { is_source(script, progress, each) }
+    invariant every topic, learned in progress.lessons {
+      if learned is some(lesson) and lesson.passage < id {
+        any each in teaching { each.topic == topic }
+      }
+    }
+
+    teaching += passage.highlights.filter(each => progress.lessons[each.topic]?.passage == id)
+  }
+
+  first_of_each_topic(
+    teaching.sorted_by(each => progress.lessons[each.topic]?.round else panic("it is known"))
+  )
+}
+
+pub fn first_of_each_topic(highlights: [Highlight]) -> Map<TopicId, Highlight> {
+  claim every topic, highlight in result { highlight.topic == topic and highlights.has(highlight) }
+  claim every highlight in highlights { result.has(highlight.topic) }
+
+  var first = Map<TopicId, Highlight>()
+  for highlight in highlights {
+    if not first.has(highlight.topic) { first[highlight.topic] = highlight }
+  }
+
+  first
+}
+
+pub fn steps_to(
+  script: Script,
+  progress: Progress,
+  sources: Map<TopicId, Highlight>,
+  goal: TopicId,
+) -> List<Step> {
+  proved require rounds.is_earned(script, progress), are_sources(script, progress, sources)
+  claim can_be_followed(script, result, goal)
+
+  trail = trails.trail_to(script, progress, goal) else panic("the goal is known")
+  useful = Set.of(trail.flat_map(step => script.passages[step.passage].needs) + [goal]).keys()
+  prove useful.has(goal)
+  prove every step in trail {
+    every need in script.passages[step.passage].needs { useful.has(need) }
+  }
+
+  learned = by_passage(script, progress, sources, useful)
+  trail.map(step => Step {
+    passage: step.passage,
+    learned: learned.get(step.passage) else panic("each step teaches something useful"),
+  })
+}
+
+// Groups these topics' sources by the passage that they're in.
+fn by_passage(
+  script: Script,
+  progress: Progress,
+  sources: Map<TopicId, Highlight>,
+  topics: [TopicId],
+) -> Map<PassageId, List<Highlight>> {
+  proved require are_sources(script, progress, sources)
+  claim are_in_passages(script, result)
+  claim every topic in topics { is_grouped(progress, result, topic) }
+
+  var groups = Map<PassageId, List<Highlight>>()
+  for done, topic in topics {
+    invariant are_in_passages(script, groups)
+    invariant every each in topics[..done] { is_grouped(progress, groups, each) }
+
+    lesson = progress.lessons[topic] else panic("a trail's topics are known")
+    source = sources.get(topic) else panic("a known topic has a source")
+    groups.get_or_insert(lesson.passage, []).push(source)
+  }
+
+  groups
+}
+
+spec fn are_in_passages(script: Script, groups: Map<PassageId, List<Highlight>>) -> Bool {
+  every id, group in groups {
+    id < script.passages.size and every each in group { script.passages[id].highlights.has(each) }
+  }
+}
+
+spec fn is_grouped(
+  progress: Progress,
+  groups: Map<PassageId, List<Highlight>>,
+  topic: TopicId,
+) -> Bool {
+  topic < progress.lessons.size
+    and progress.lessons[topic] is some(lesson)
+    and groups.get(lesson.passage) is some(group)
+    and any each in group { each.topic == topic }
+}
