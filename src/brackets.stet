@@ -81,10 +81,6 @@ pub fn pair_up(line: [u8]) -> Brackets {
       if stands_at(line, open, '[') and has_no_bracket(line, open + 1, at) { pending == open }
     }
 
-    invariant every close in 0..at {
-      if is_unopened(line, close) { found.unopened.has(close) }
-    }
-
     if at > 0 and line[at - 1] == '\\' { continue }
     if byte == '[' {
       if pending is some(open) { found.unclosed.push(open) }

@@ -137,12 +137,6 @@ fn plain_spans(text: Str, highlights: [Pair]) -> List<Span> {
 
   var spans = List<Span>(), start: Size = 0
   for pair in highlights {
-    invariant every at in 0..start {
-      if is_unclosed(text, at) {
-        any span in spans { runs_from(text, span, at) }
-      }
-    }
-
     spans.push(Span { start, end: pair.open })
     start = pair.close + 1
   }

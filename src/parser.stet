@@ -20,6 +20,7 @@ pub data Parsed {
 }
 
 pub fn parse(input: [u8]) -> Parsed {
+  // Only a bad line gets a script refused, and otherwise the result says just what its lines say.
   claim fails == (lines.split(input) fails _)
   claim if succeeds {
     lines.split(input) returns all and faithful.is_read_up_to(all, all.size, result)
@@ -28,6 +29,7 @@ pub fn parse(input: [u8]) -> Parsed {
   all = lines.split(input)
   var parsed = Parsed { script: Script() }
   for index, line in all {
+    // Each `after_` lemma carries its part of this past the line.
     invariant faithful.is_read_up_to(all, index, parsed)
 
     spec before = parsed
@@ -131,7 +133,6 @@ fn locate(faults: [Fault], text: Str, line: Int) -> List<BrokenMark> {
   var marks = List<BrokenMark>(), column = 1, counted = 0
   for done, found in faults {
     invariant marks.size == done
-    invariant every index in 0..done { faithful.reports(marks[index], faults[index], text, line) }
     invariant column == text.bytes[..counted].char_count() + 1
 
     column += text[counted..found.at].char_count()

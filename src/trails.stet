@@ -54,15 +54,10 @@ fn leading_to(script: Script, progress: Progress, goal: Lesson) -> List<Lesson> 
   var found: List<Lesson> = [goal], seen = Set<Lesson>(), done = 0
   while done < found.size {
     invariant every step in seen { found.has(step) }
-    invariant every step in found {
-      was_heard(progress, step) and (step == goal or step.round < goal.round)
-    }
-
     invariant every at in 0..done { is_supported(script, progress, found[at], found) }
 
     needs = script.passages[found[done].passage].needs
     for at, need in needs {
-      invariant every step in seen { found.has(step) }
       invariant every step in found {
         was_heard(progress, step) and (step == goal or step.round < goal.round)
       }

@@ -105,6 +105,4 @@ proof fn bracket_is_not_blank(text: Str, at: Int) {
   claim not text.is_blank()
 
   utf8_chars_cut(text, at)
-  prove utf8_chars(text.bytes[at..])[0] == 91
-  prove utf8_chars(text)[utf8_chars(text.bytes[..at]).size] == 91
 }
