@@ -24,11 +24,13 @@
 - A topic is any name that's highlighted or is in a heading. It's printed as it was first spelled.
   One with a `+` in its name can be learned, but no heading can name it.
 - A trail learns each topic in its earliest round, from the first such reply in the script. It isn't
-  always the trail with the fewest questions. Its steps name only the topics that it uses.
+  always the trail with the fewest questions. Its steps name only the topics that it uses, in the
+  order that it first asks about them.
 - A mention is a topic's name, or a wording of five or more characters that hides it somewhere, as
   whole words within one line. Plurals aren't matched. Of overlapping phrases the leftmost wins, and
   then the longest. A phrase with several meanings is taken as a name, or else as its first use.
 - Only a reply's first mention of each topic is pointed out. Unreachable replies are searched too.
   There, the player is taken to know the heading's topics, and whatever is unavoidable on the way
   to those of them that can be learned.
+- A highlight in one reply doesn't excuse a mention in another just because they share a heading.
 - The report is in English, and shows a script's control characters as U+FFFD.

@@ -12,7 +12,7 @@ broken, 2 if the script can't be read, and otherwise 0. Forgotten highlights are
 
 ## Writing a script
 
-A script is UTF-8 text. This is examples/caleta.txt:
+A script is UTF-8 text, whose lines end with LF or CR LF. This is examples/caleta.txt:
 
 ```text
 # La caleta. Este guion trae errores a propósito.
@@ -83,21 +83,43 @@ The script is replayed for each topic that's mentioned, so time grows with topic
 
 ## What's proved and what's tested
 
-Proved, for any script once it has been read into replies and highlights:
+Proved, for any script whose lines have been sorted into headings, comments and dialogue:
+- Each heading makes one reply, which needs exactly the topics that it names. The opening scene is
+  the only passage that needs nothing, and the only one that's heard in round 0.
+- Every highlight comes from an unescaped `[` whose next unescaped bracket on that line is a `]`. It
+  has that mark's wording, topic and line, and belongs to the reply that it's written in. No
+  well-formed mark is missed.
+- So an unclosed highlight unlocks nothing. It stays in its reply's ordinary text, and it's listed
+  with its line and column. Every other broken mark is listed too, and nothing else is.
 - A topic becomes known only through a highlight in the opening scene or in a reply whose own topics
   were all learned in earlier rounds.
 - Nothing reachable is missed. Every highlight that's heard is learned, and every reply is heard in
   the first round after its topics are known.
-- Every known topic has a trail. Each step needs only what earlier steps teach, and the last one
-  teaches the topic.
+- Every known topic has a trail, which starts at the opening scene. It works for a player who picks
+  up only the topics that its steps name: each step needs only what earlier ones name, and the last
+  one names the topic. Each topic that a step names is highlighted in that step's passage, with that
+  wording and on that line.
 
-Proved, for any line of dialogue: an unescaped `[` is paired if the next unescaped bracket is a `]`,
-and is otherwise listed as unclosed.
+The sorting is proved to keep every line in its place, and to refuse a script only for a line that
+is refused by itself. All of these proofs are about runs that finish without a crash.
 
-Only tested:
-- Reading headings and topics' names, and turning paired brackets into highlights. That includes that
-  an unclosed highlight stays ordinary text, unlocks nothing and is reported with the right line.
-- Finding forgotten highlights, which is compared with a slow model on generated games.
-- The report's text and the exit codes. A simulated player follows the printed trails of generated
-  games.
+The proofs take these small rules as the code has them, so they're only tested:
+- Whether one line is a heading, a comment, dialogue or refused, and how a heading splits into a
+  character and topics (`lines.classify`).
+- How the inside of a mark splits at `|`, and when it's blank or has too many (`dialogue.mark_at`
+  and `Mark.fault`).
+- Which spellings are the same topic, and how a name or a wording is tidied (`script.topic_key` and
+  `single_spaced`).
+
+Also only tested:
+- Turning the results into the report's text, and the exit codes. That includes the spelling that's
+  printed for a topic, the order of each list, which of two equally early replies a trail takes, and
+  why a reply is unreachable.
+- Finding forgotten highlights.
 - That the program finishes, and doesn't crash.
+
+The tests draw games with several spellings of each topic, replies of several lines that need up to
+five topics, and good and broken marks on the same line. Each section of their reports is compared
+with a slow model's, and a simulated player follows each printed trail to the letter. Jumbles of
+brackets, bars and backslashes are compared with a slow reader. test/large.sh runs the built program
+on large scripts.

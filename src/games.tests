@@ -4,6 +4,7 @@
 // Games that Stet generates from a type seldom get past their first rounds, hence the seed.
 import random { Rng }
 
+// A long word has five or more characters, so it suggests a topic that it once hid.
 pub table Word | lower: Str  | upper: Str  | decomposed: Str    | is_long: Bool {
   faro         | "faro"      | "FARO"      | "Faro"             | false
   llave        | "llave"     | "LLAVE"     | "Llave"            | true
