@@ -40,6 +40,11 @@ test "a byte order mark doesn't hide a heading where two files were joined" {
   expect parsed.script.passages.map(passage => passage.highlights.size) == [1, 1]
 }
 
+test "a zero-width space doesn't hide a heading" {
+  parsed = parse("[a]\n\u{200b}> X: never\n[b]")
+  expect parsed.script.passages.map(passage => passage.highlights.size) == [1, 1]
+}
+
 test "lines that end with CR alone are refused, and not read as one" {
   text = each("[a]\r> X: never\r[b]", "[a\rb]", "# nota\r> X: a\n[b]", "> X: a\r> Y: b")
   var refused = List<BadLine>()
