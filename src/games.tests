@@ -3,6 +3,7 @@
 //
 // Games that Stet generates from a type seldom get past their first rounds, hence the seed.
 import random { Rng }
+import unicode
 
 // A long word has five or more characters, so it suggests a topic that it once hid.
 pub table Word | lower: Str  | upper: Str  | decomposed: Str    | is_long: Bool {
@@ -175,6 +176,19 @@ pub fn rounds_of(scenes: [Scene]) -> Map<Word, Int> {
   }
 
   known
+}
+
+// Every control character that isn't whitespace, and all that Unicode says to draw as nothing.
+pub fn invisible_chars() -> List<Char> {
+  var chars = List<Char>()
+  for property in ["Control", "Default_Ignorable_Code_Point"] {
+    ranges = unicode.property_ranges(property) else panic("Unicode has this property")
+    for range in ranges.chunks(2) {
+      for code in range[0]..=range[1] { chars.push(Char.of(u32(code)) else panic("it is one")) }
+    }
+  }
+
+  chars.filter(char => not char.is_space())
 }
 
 test "the games reach the hard cases" {
