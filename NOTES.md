@@ -18,6 +18,7 @@
 - A script with a malformed heading, invalid UTF-8 or a CR in the middle of a line gets no report.
   Each such line is named on standard error.
 - A byte order mark at the start of any line is ignored, so files can be joined into one script.
+- Invisible characters, such as a zero-width space or a control code, are ignored at a line's ends.
 - A stray `]`, a highlight with a blank wording or topic, and one with two `|` are reported and stay
   ordinary text, like an unclosed one. In `[a [b]`, only `b` is highlighted.
 - A reply may be empty. If two replies have the same heading, the player hears both.

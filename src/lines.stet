@@ -1,5 +1,5 @@
 // Splits a script into headings, comments and lines of dialogue.
-import unicode
+import ./visible
 
 // A script with one of these faults is refused, since a guess could give a wrong trail.
 pub table LineFault | message: Str {
@@ -48,7 +48,7 @@ pub fn split(input: [u8]) -> List<Line> {
 pub fn classify(bytes: [u8]) -> Line {
   // Any line may start with a byte order mark, since a script may be several files joined together.
   text = (bytes.utf8() else fail LineFault.not_utf8).trim_prefix("\u{feff}")
-  trimmed = unicode.trim(text)
+  trimmed = visible.trim(text)
   if trimmed.has('\r') { fail LineFault.lone_return }
   if trimmed.strip_prefix(">") is some(heading) { return :heading(read_heading(heading)) }
   if trimmed.starts_with("#") { :comment } else { :dialogue(text) }
@@ -56,10 +56,10 @@ pub fn classify(bytes: [u8]) -> Line {
 
 fn read_heading(text: Str) -> Heading {
   (character, some(topics)) = text.cut(':') else fail LineFault.no_colon
-  if unicode.trim(character).is_empty() { fail LineFault.no_character }
+  if visible.is_blank(character) { fail LineFault.no_character }
   if topics.bytes.any(byte => byte is '[' | ']' | '|') { fail LineFault.mark_in_heading }
 
   names = topics.split('+').list()
-  if names.any(name => unicode.trim(name).is_empty()) { fail LineFault.blank_topic }
+  if names.any(name => visible.is_blank(name)) { fail LineFault.blank_topic }
   Heading { character, names }
 }
