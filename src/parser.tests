@@ -1,6 +1,6 @@
 import random
 import ./games { Game }
-import ./lines { BadLine }
+import ./lines { BadLine, BadScript }
 import ./rounds
 import ./script { Passage }
 
@@ -50,6 +50,14 @@ test "lines that end with CR alone are refused, and not read as one" {
   var refused = List<BadLine>()
   _ = parse(text) catch bad { refused = bad.lines }
   expect refused == [BadLine { line: 1, fault: :lone_return }]
+}
+
+test "a heading after a line separator isn't read as dialogue" {
+  expect parse("[a]\u{2028}> X: never\n[b]") fails BadScript { .. }
+}
+
+test "a heading isn't read as dialogue after a joined file that had no last line break" {
+  expect parse("\u{feff}[a] Adiós." + "\u{feff}> X: never\r\n[b]") fails BadScript { .. }
 }
 
 test "an unclosed highlight isn't closed by a later line" {
