@@ -60,6 +60,25 @@ test "a heading isn't read as dialogue after a joined file that had no last line
   expect parse("\u{feff}[a] Adiós." + "\u{feff}> X: never\r\n[b]") fails BadScript { .. }
 }
 
+// Unicode's other mandatory line breaks, and the start of a joined file.
+const seams: List<Text> = ["\r", "\u{b}", "\u{c}", "\u{85}", "\u{2028}", "\u{2029}", "\u{feff}"]
+
+test "two lines of a game that meet at any seam but LF are never read as one" (seed: u64) {
+  lines = Game(seed).text.trim_prefix("\u{feff}").lines()
+  for at in 1..lines.size {
+    seam = seams[(Int(seed % 7) + at) % seams.size]
+    text = lines[..at].join("\n") + seam + lines[at..].join("\n")
+    var refused = List<Int>()
+    _ = parse(text) catch bad { refused = bad.lines.map(each => each.line) }
+    if lines[at - 1].is_blank() or lines[at].is_blank() {
+      expect refused.is_empty()
+      expect parse(text).script.passages.size == parse(lines.join("\n")).script.passages.size
+    } else {
+      expect refused == [at]
+    }
+  }
+}
+
 test "an unclosed highlight isn't closed by a later line" {
   parsed = parse("Hola.\n¿Y el [faro\nviejo]?")
   expect parsed.script.topics.is_empty()
