@@ -15,9 +15,11 @@
    topic yet.
 
 ## Other rules
-- A script with a malformed heading, invalid UTF-8 or a CR in the middle of a line gets no report.
-  Each such line is named on standard error.
-- A byte order mark at the start of any line is ignored, so files can be joined into one script.
+- A script gets no report if it has a malformed heading or invalid UTF-8, or if a line has another
+  kind of line break (CR, VT, FF, U+0085, U+2028 or U+2029) or a byte order mark in its middle. Each
+  such line is named on standard error.
+- A byte order mark at the start of any line is ignored, so files can be joined into one script, if
+  each ends with a line break.
 - Invisible characters, such as a zero-width space or a control code, are ignored at a line's ends.
 - A stray `]`, a highlight with a blank wording or topic, and one with two `|` are reported and stay
   ordinary text, like an unclosed one. In `[a [b]`, only `b` is highlighted.

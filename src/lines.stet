@@ -5,6 +5,8 @@ import ./visible
 pub table LineFault | message: Str {
   not_utf8          | "this isn't UTF-8 text"
   lone_return       | "lines have to end with LF or CR LF, and not CR alone"
+  other_break       | "this line holds a soft line break or a page break; make it a plain one"
+  joined            | "this line holds a byte order mark, as if a joined file had no last line break"
   no_colon          | "a heading needs a colon, as in `> Rosa: faro`"
   no_character      | "the heading names no character"
   blank_topic       | "the heading is missing a topic"
@@ -49,9 +51,22 @@ pub fn classify(bytes: [u8]) -> Line {
   // Any line may start with a byte order mark, since a script may be several files joined together.
   text = (bytes.utf8() else fail LineFault.not_utf8).trim_prefix("\u{feff}")
   trimmed = visible.trim(text)
-  if trimmed.has('\r') { fail LineFault.lone_return }
+  for char in trimmed.chars {
+    if seam_fault(char) is some(fault) { fail fault }
+  }
+
   if trimmed.strip_prefix(">") is some(heading) { return :heading(read_heading(heading)) }
   if trimmed.starts_with("#") { :comment } else { :dialogue(text) }
+}
+
+// What follows one of these may have been meant as a line of its own, such as a heading.
+fn seam_fault(char: Char) -> LineFault? {
+  match char {
+    '\r' => :lone_return
+    '\u{b}' | '\u{c}' | '\u{85}' | '\u{2028}' | '\u{2029}' => :other_break
+    '\u{feff}' => :joined
+    else => none
+  }
 }
 
 fn read_heading(text: Str) -> Heading {

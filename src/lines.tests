@@ -1,5 +1,10 @@
 import ./games { invisible_chars }
 
+fn fault_of(line: Str) -> LineFault? {
+  _ = classify(line) catch fault { return fault }
+  none
+}
+
 test "what can't be seen at a line's ends doesn't change what kind of line it is" {
   for char in invisible_chars() {
     for padding in ["{char}", "{char}{char}", " {char}\t"] {
@@ -7,8 +12,9 @@ test "what can't be seen at a line's ends doesn't change what kind of line it is
         == :heading(Heading { character: "X", names: ["a"] })
       expect classify("{padding}# [a]{padding}") is :comment
       expect classify("{padding}a > b{padding}") is :dialogue(_)
-      expect classify(">{padding}:a") fails :no_character
-      expect classify(">X:a+{padding}+b") fails :blank_topic
+      is_seam = char == '\u{feff}'
+      expect fault_of(">{padding}:a") == if is_seam { :joined } else { :no_character }
+      expect fault_of(">X:a+{padding}+b") == if is_seam { :joined } else { :blank_topic }
     }
   }
 }
