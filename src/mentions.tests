@@ -17,6 +17,10 @@ test "the text of a broken mark is ordinary text" {
   expect forgotten(each("[faro", "[faro|]", "[faro y [a]") + "\n> X: faro") == ["1 faro"]
 }
 
+test "a soft hyphen or an escape doesn't hide a mention" {
+  expect forgotten(each("fa\u{ad}ro #2", `faro \#2`) + "\n> X: faro #2") == ["1 faro #2"]
+}
+
 test "comments, headings and highlighted wordings hold no mentions" {
   expect forgotten("# faro\n[luz del faro|luz]\n> faro: luz\n> X: faro").is_empty()
 }

@@ -100,6 +100,10 @@ test "a blank or ambiguous mark is reported and teaches nothing" {
     == [(1, :blank), (4, :blank), (10, :blank), (15, :extra_bar), (23, :unclosed)]
 }
 
+test "a mark that holds only a zero-width space is blank" {
+  expect parse("[\u{200b}]").broken_marks == [BrokenMark { line: 1, column: 1, fault: :blank }]
+}
+
 test "a backslash makes punctuation ordinary" {
   text = each(`\[ríe\] [faro]`, `\# [faro]`, `\> [faro]`)
   expect topic_names(text) == ["faro"]

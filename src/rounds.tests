@@ -15,6 +15,10 @@ test "a hidden topic is learned, and its wording isn't" {
   expect played("[el viejo|farero]\n> X: farero\n> Y: el viejo").heard_in == [0, 1, none]
 }
 
+test "a soft hyphen or an escape in a highlight doesn't make it another topic" {
+  expect played(each("[fa\u{ad}ro #2]", `[faro \#2]`) + "\n> X: faro #2").heard_in == [0, 1]
+}
+
 test "neither an unclosed highlight nor a mention unlocks anything" {
   expect played(each("[faro", "faro", "[luz|faro", "") + "\n> X: faro").heard_in == [0, none]
 }
