@@ -6,16 +6,16 @@ import random { Rng }
 import unicode
 
 // A long word has five or more characters, so it suggests a topic that it once hid.
-pub table Word | lower: Str  | upper: Str  | decomposed: Str    | is_long: Bool {
-  faro         | "faro"      | "FARO"      | "Faro"             | false
-  llave        | "llave"     | "LLAVE"     | "Llave"            | true
-  potato       | "papa"      | "PAPA"      | "Papa"             | false
-  father       | "papá"      | "PAPÁ"      | "Papa\u{301}"      | false
-  rosa         | "doña rosa" | "DOÑA ROSA" | "Don\u{303}a Rosa" | true
-  cueva        | "cueva"     | "CUEVA"     | "Cueva"            | true
-  bote         | "bote"      | "BOTE"      | "Bote"             | false
-  here         | "aquí"      | "AQUÍ"      | "Aqui\u{301}"      | false
-  old_man      | "viejo"     | "VIEJO"     | "Viejo"            | true
+pub table Word | lower: Str  | upper: Str  | decomposed: Str    | disguised: Str      | is_long: Bool {
+  faro         | "faro"      | "FARO"      | "Faro"             | "fa\u{ad}ro"        | false
+  llave        | "llave"     | "LLAVE"     | "Llave"            | "lla\u{200b}ve"     | true
+  potato       | "papa"      | "PAPA"      | "Papa"             | "p\u{2060}apa"      | false
+  father       | "papá"      | "PAPÁ"      | "Papa\u{301}"      | "pa\u{ad}pá"        | false
+  rosa         | "doña rosa" | "DOÑA ROSA" | "Don\u{303}a Rosa" | "doña\u{200b} rosa" | true
+  cueva        | "cueva #2"  | "CUEVA #2"  | "Cueva #2"         | `cueva \#2`         | true
+  bote         | "bote"      | "BOTE"      | "Bote"             | "bo\u{ad}te"        | false
+  here         | "aquí"      | "AQUÍ"      | "Aqui\u{301}"      | "a\u{200d}quí"      | false
+  old_man      | "viejo"     | "VIEJO"     | "Viejo"            | "vie\u{ad}jo"       | true
 }
 
 // The other two are only ever wordings.
@@ -73,7 +73,8 @@ fn Writer.pick<T: Copy>(edit self, choices: [T]) -> T { choices[@rng.below(choic
 
 fn Writer.phrase(edit self, words: [Word]) -> Phrase {
   word = @pick(words)
-  Phrase { word, spelled: @pick([word.lower, word.upper, word.decomposed]), line: @line }
+  spelled = @pick([word.lower, word.upper, word.decomposed, word.disguised])
+  Phrase { word, spelled, line: @line }
 }
 
 fn Writer.name(edit self, words: [Word]) -> Phrase {

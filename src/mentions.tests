@@ -1,4 +1,4 @@
-import ./games { Game, Scene, Word, rounds_of }
+import ./games { Game, Scene, Word, invisible_chars, rounds_of }
 import ./report
 
 // Returns each forgotten mention as its line and its topic's name.
@@ -19,6 +19,15 @@ test "the text of a broken mark is ordinary text" {
 
 test "a soft hyphen or an escape doesn't hide a mention" {
   expect forgotten(each("fa\u{ad}ro #2", `faro \#2`) + "\n> X: faro #2") == ["1 faro #2"]
+}
+
+test "no invisible character changes a name, splits a word or fills a mark" {
+  // A byte order mark is refused in the middle of a line.
+  for char in invisible_chars().filter(each => each != '\u{feff}') {
+    name = "{char}n{char}\u{303}u {char} \\>{char}"
+    expect forgotten("x{char}ñu >\n{name}\n> X: ñu >") == ["2 ñu >"]
+    expect parser.parse("> X: ñu >\n[{name}] [{char}] [{char}|a]").script.topics.size == 1
+  }
 }
 
 test "comments, headings and highlighted wordings hold no mentions" {
