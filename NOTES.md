@@ -20,7 +20,8 @@
   such line is named on standard error.
 - A byte order mark at the start of any line is ignored, so files can be joined into one script, if
   each ends with a line break.
-- Invisible characters, such as a zero-width space or a control code, are ignored at a line's ends.
+- Invisible characters, such as a zero-width space or a control code, are ignored at a line's ends,
+  and when names are compared or searched for. A mark that holds nothing else is blank.
 - A stray `]`, a highlight with a blank wording or topic, and one with two `|` are reported and stay
   ordinary text, like an unclosed one. In `[a [b]`, only `b` is highlighted.
 - A reply may be empty. If two replies have the same heading, the player hears both.

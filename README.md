@@ -41,7 +41,7 @@ Espéralo allí a medianoche.
 | `# …` at the start of a line | A comment |
 | `\[`, `\]`, `\>`, `\#` | Ordinary punctuation |
 
-Case and extra spaces don't matter in a topic. Accents do: `papa` isn't `papá`.
+Case, extra spaces and invisible characters don't matter in a topic. Accents do: `papa` isn't `papá`.
 
 ## Reading the report
 

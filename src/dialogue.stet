@@ -1,6 +1,7 @@
 // Reads one line of dialogue into highlights, broken marks and ordinary text.
 import unicode
 import ./brackets { Pair, is_pair, is_unclosed, is_unopened, stands_at }
+import ./visible
 
 // A mark with one of these faults stays ordinary text.
 pub table MarkFault | message: Str {
@@ -34,7 +35,7 @@ pub fn mark_at(text: Str, pair: Pair) -> Mark {
 
 pub fn Mark.fault(self) -> MarkFault? {
   if @name.has('|') { return :extra_bar }
-  if @wording.is_empty() or @name.is_empty() { :blank } else { none }
+  if visible.is_blank(@wording) or visible.is_blank(@name) { :blank } else { none }
 }
 
 pub spec fn is_highlight(text: Str, pair: Pair) -> Bool {

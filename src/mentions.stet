@@ -4,6 +4,7 @@ import ./parser { PlainText }
 import ./phrases { Phrases }
 import ./rounds { Progress }
 import ./script { PassageId, Script, TopicId, opening_scene, single_spaced }
+import ./visible
 
 // A shorter wording, such as "él", "ella" or "that", is too common to suggest the topic it once
 // hid.
@@ -68,7 +69,7 @@ fn phrases_of(script: Script) -> Phrases {
   for id, topic in script.topics { all.add(topic.name, id) }
   for passage in script.passages {
     for highlight in passage.highlights {
-      if unicode.grapheme_count(highlight.wording) >= min_wording_length {
+      if unicode.grapheme_count(visible.as_read(highlight.wording)) >= min_wording_length {
         all.add(highlight.wording, highlight.topic)
       }
     }

@@ -1,8 +1,10 @@
 // Finds phrases in text as whole words, ignoring case and spacing as a topic's name does.
 import unicode
 import ./script { TopicId, topic_key }
+import ./visible
 
-// A word, or one punctuation character. Keeping punctuation stops a phrase from matching across it.
+// A word, or one punctuation character with its escape. Keeping punctuation stops a phrase from
+// matching across it.
 data Token { key: Text, start: Size, end: Size }
 
 fn is_word_char(char: Char) -> Bool { unicode.is_letter(char) or unicode.is_digit(char) }
@@ -11,16 +13,27 @@ fn is_accent(char: Char) -> Bool {
   unicode.category(char) is :nonspacing_mark | :spacing_mark | :enclosing_mark
 }
 
+// Whether `char` belongs to the token that starts with `first`, and which it touches.
+fn continues(first: Char, char: Char) -> Bool {
+  is_accent(char) or (is_word_char(first) and is_word_char(char))
+}
+
 fn tokenize(text: Str) -> List<Token> {
-  var spans = List<(Size, Size)>(), is_in_word = false
+  var spans = List<(Size, Size)>()
+  var first: Char? = none  // Of the last token, until a space ends it.
   for (at, char) in unicode.char_indices(text) {
+    if visible.is_invisible(char) { continue }
     end = at + char.utf8_size()
-    touches_last = spans.last() is some(last) and last.1 == at
-    if touches_last and ((is_in_word and is_word_char(char)) or is_accent(char)) {
+    if char.is_space() {
+      first = none
+    } else if first is some(start) and continues(start, char) {
       spans[spans.size - 1].1 = end
-    } else if not char.is_space() {
+    } else if first == '\\' and char is '#' | '>' {
+      spans[spans.size - 1].1 = end
+      first = char
+    } else {
       spans.push((at, end))
-      is_in_word = is_word_char(char)
+      first = char
     }
   }
 

@@ -1,5 +1,6 @@
 // A game's dialogue: what each passage needs the player to know, and what it teaches.
 import unicode
+import ./visible
 
 pub type TopicId = Size    // A position in `Script.topics`.
 pub type PassageId = Size  // A position in `Script.passages`.
@@ -57,7 +58,7 @@ pub spec fn is_single_spaced(spaced: Str, text: Str) -> Bool {
 }
 
 // Case and spacing don't matter in a topic's name. Accents do, since "papa" isn't "papá".
-pub fn topic_key(name: Str) -> Text { unicode.name_key(single_spaced(name)) }
+pub fn topic_key(name: Str) -> Text { unicode.name_key(single_spaced(visible.as_read(name))) }
 
 pub spec fn Script.is_named(self, topic: Int, name: Str) -> Bool {
   topic_key(name) returns _ and @topic_by_key.get(topic_key(name)) is some(found) and found == topic

@@ -13,3 +13,14 @@ pub fn trim(text: Str) -> Str {
 }
 
 pub fn is_blank(text: Str) -> Bool { trim(text).is_empty() }
+
+// Returns the text without its invisible characters, and with `\#` and `\>` as `#` and `>`.
+// Brackets keep their backslash, since a name has only that way to write them.
+pub fn as_read(text: Str) -> Text {
+  var kept = ""
+  for char in text.chars {
+    if not is_invisible(char) { kept.push_char(char) }
+  }
+
+  kept.replace(`\#`, "#").replace(`\>`, ">")
+}
