@@ -50,6 +50,12 @@ test "a wording that hid a topic is a mention of it, unless it's short" {
   expect forgotten("[a] ella\nel viejo\n> X: a\n[ella|Rosa] [viejo|farero]") == ["2 farero"]
 }
 
+test "a phrase that the player knows doesn't hide a forgotten name that it overlaps" {
+  expect forgotten("[la llave|llave]\nBusca la llave del faro.\n> X: llave del faro")
+    == ["2 llave del faro"]
+  expect forgotten("[el faro|luz]\nVe hacia el faro.\n> X: faro") == ["2 faro"]
+}
+
 test "in an unreachable reply, only the topics that can be learned imply others" {
   expect forgotten("[a]\n> X: never\n[b] [c]\n> Y: c\nb") == ["5 b"]
 }
