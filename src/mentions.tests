@@ -60,6 +60,28 @@ test "in an unreachable reply, only the topics that can be learned imply others"
   expect forgotten("[a]\n> X: never\n[b] [c]\n> Y: c\nb") == ["5 b"]
 }
 
+// With two words, phrases overlap in every way. Each is long enough to count as a wording.
+type Noun = llave | cueva
+type Nouns = List<Noun> where 1 <= it.size <= 3
+
+fn spelled(nouns: [Noun]) -> Text { nouns.map(noun => noun.name).join(" ") }
+fn holds(whole: [Noun], part: [Noun]) -> Bool { spelled(whole).contains(spelled(part)) }
+
+test "a name that's never highlighted is pointed out, unless a longer name holds it" (
+  names: List<Nouns>,
+  wordings: List<Nouns>,
+  text: List<Noun>,
+) {
+  marks = wordings.map(wording => "[{spelled(wording)}|known]").join("")
+  headings = names.map(name => "> X: {spelled(name)}\n").join("")
+  reported = forgotten("{marks}\n{spelled(text)}\n{headings}")
+  for name in names {
+    is_mentioned = holds(text, name)
+    is_part = names.any(other => other != name and holds(other, name) and holds(text, other))
+    if not is_part { expect reported.has("2 {spelled(name)}") == is_mentioned }
+  }
+}
+
 // A word that's never highlighted or asked about is no topic, but it may have hidden one.
 fn meaning(game: Game, word: Word) -> Word? {
   if game.names.has(word) { return word }
