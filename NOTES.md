@@ -31,8 +31,9 @@
   always the trail with the fewest questions. Its steps name only the topics that it uses, in the
   order that it first asks about them.
 - A mention is a topic's name, or a wording of five or more characters that hides it somewhere, as
-  whole words within one line. Plurals aren't matched. Of overlapping phrases the leftmost wins, and
-  then the longest. A phrase with several meanings is taken as a name, or else as its first use.
+  whole words within one line. Plurals aren't matched. A name doesn't count inside a longer name,
+  nor a wording inside any longer phrase, but otherwise mentions may overlap. A phrase with several
+  meanings is taken as a name, or else as its first use.
 - Only a reply's first mention of each topic is pointed out. Unreachable replies are searched too.
   There, the player is taken to know the heading's topics, and whatever is unavoidable on the way
   to those of them that can be learned.

@@ -63,14 +63,13 @@ fn first_mentions(script: Script, plain_texts: [PlainText]) -> List<Mention> {
   mentions
 }
 
-// Names go in first, so that they win over a wording that hides some other topic.
 fn phrases_of(script: Script) -> Phrases {
   var all = Phrases()
-  for id, topic in script.topics { all.add(topic.name, id) }
+  for id, topic in script.topics { all.add_name(topic.name, id) }
   for passage in script.passages {
     for highlight in passage.highlights {
       if unicode.grapheme_count(visible.as_read(highlight.wording)) >= min_wording_length {
-        all.add(highlight.wording, highlight.topic)
+        all.add_wording(highlight.wording, highlight.topic)
       }
     }
   }

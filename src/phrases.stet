@@ -42,14 +42,27 @@ fn tokenize(text: Str) -> List<Token> {
 
 // A trie whose edges are tokens. Its root is node 0.
 pub type Phrases { nodes: List<Node> }
-type Node { children: Map<Text, Size> = Map(), topic: TopicId? = none }
+type Node { children: Map<Text, Size> = Map(), name: TopicId? = none, wording: TopicId? = none }
 
 pub data Match { topic: TopicId, wording: Text }
 
+// A phrase whose last token is just before `end`.
+data Hit { topic: TopicId, end: Int }
+
 pub fn Phrases.new() -> Phrases { Phrases { nodes: [Node {}] } }
 
-// A phrase that's added twice keeps its first topic.
-pub fn Phrases.add(edit self, phrase: Str, topic: TopicId) {
+// A phrase that's added twice keeps its first topic, but a name wins over a wording.
+pub fn Phrases.add_name(edit self, name: Str, topic: TopicId) {
+  node = @node_for(name)
+  if @nodes[node].name is none { @nodes[node].name = topic }
+}
+
+pub fn Phrases.add_wording(edit self, wording: Str, topic: TopicId) {
+  node = @node_for(wording)
+  if @nodes[node].wording is none { @nodes[node].wording = topic }
+}
+
+fn Phrases.node_for(edit self, phrase: Str) -> Size {
   var node: Size = 0
   for token in tokenize(phrase) {
     unused = @nodes.size
@@ -57,33 +70,41 @@ pub fn Phrases.add(edit self, phrase: Str, topic: TopicId) {
     if node == unused { @nodes.push(Node {}) }
   }
 
-  if @nodes[node].topic is none { @nodes[node].topic = topic }
+  node
 }
 
-// Matches don't overlap. The leftmost wins, and then the longest.
+// A name matches unless it's inside a longer name, and a wording unless it's inside any longer
+// phrase. Matches may overlap. The leftmost comes first, and then the longest.
 pub fn Phrases.find_all(self, text: Str) -> List<Match> {
   tokens = tokenize(text)
-  var found = List<Match>(), at = 0
-  while at < tokens.size {
-    if @longest_prefix(tokens[at..]) is some((topic, count)) {
-      found.push(Match { topic, wording: text[tokens[at].start..tokens[at + count - 1].end] })
-      at += count
-    } else {
-      at += 1
+  var found = List<Match>(), names_end = 0, phrases_end = 0
+  for at, token in tokens {
+    (name, wording) = @longest_from(tokens, at)
+    name_end = name?.end else 0
+    if wording is some(hit) and hit.end > max(phrases_end, name_end) {
+      found.push(Match { topic: hit.topic, wording: text[token.start..tokens[hit.end - 1].end] })
+      phrases_end = hit.end
+    }
+
+    if name is some(hit) and hit.end > names_end {
+      found.push(Match { topic: hit.topic, wording: text[token.start..tokens[hit.end - 1].end] })
+      names_end = hit.end
+      phrases_end = max(phrases_end, hit.end)
     }
   }
 
   found
 }
 
-// Returns the topic of the longest phrase that `tokens` starts with, and its number of tokens.
-fn Phrases.longest_prefix(self, tokens: [Token]) -> (TopicId, Int)? {
+// Returns the longest name and the longest wording that start at this token.
+fn Phrases.longest_from(self, tokens: [Token], start: Int) -> (Hit?, Hit?) {
   var node: Size = 0
-  var longest: (TopicId, Int)? = none
-  for index, token in tokens {
-    node = @nodes[node].children.get(token.key) else break
-    if @nodes[node].topic is some(topic) { longest = (topic, index + 1) }
+  var name: Hit? = none, wording: Hit? = none
+  for at in start..tokens.size {
+    node = @nodes[node].children.get(tokens[at].key) else break
+    if @nodes[node].name is some(topic) { name = Hit { topic, end: at + 1 } }
+    if @nodes[node].wording is some(topic) { wording = Hit { topic, end: at + 1 } }
   }
 
-  longest
+  (name, wording)
 }

@@ -1,6 +1,8 @@
-fn found(names: [Str], text: Str) -> List<Text> {
+// The wordings' topics are numbered after the names'.
+fn found(names: [Str], text: Str, wordings: [Str] = []) -> List<Text> {
   var phrases = Phrases()
-  for topic, name in names { phrases.add(name, topic) }
+  for topic, name in names { phrases.add_name(name, topic) }
+  for index, wording in wordings { phrases.add_wording(wording, names.size + index) }
   phrases.find_all(text).map(each => "{each.topic} {each.wording}")
 }
 
@@ -35,24 +37,32 @@ type Samples = List<Sample> where 1 <= it.size <= 3
 
 fn spelled(samples: [Sample]) -> Text { samples.map(sample => sample.text).join(" ") }
 
+data Occurrence { topic: Int, start: Int, end: Int, is_name: Bool }
+
+fn Occurrence.outranks(self, other: Occurrence) -> Bool {
+  if @start == other.start and @end == other.end { return @topic < other.topic }
+  @start <= other.start and other.end <= @end and (@is_name or not other.is_name)
+}
+
 test "the matches are those of a search that tries every phrase at every word" (
-  phrases: List<Samples>,
+  names: List<Samples>,
+  wordings: List<Samples>,
   text: List<Sample>,
 ) {
-  var expected = List<Text>(), at = 0
-  while at < text.size {
-    var best: Int? = none, length = 0
-    for topic, phrase in phrases {
-      if phrase.size > length and text[at..].first_items(phrase.size) == phrase {
-        best = topic
-        length = phrase.size
+  var all = List<Occurrence>()
+  for topic, phrase in names + wordings {
+    for start in 0..text.size {
+      if text[start..].first_items(phrase.size) == phrase {
+        all.push(Occurrence { topic, start, end: start + phrase.size, is_name: topic < names.size })
       }
     }
-
-    if best is some(topic) { expected.push("{topic} {spelled(phrases[topic])}") }
-    at += max(length, 1)
   }
 
-  names = phrases.map(phrase => spelled(phrase).upper_ascii())
-  expect found(names.map(name => name[..]), spelled(text)) == expected
+  expected = all
+    .filter(one => not all.any(other => other.outranks(one)))
+    .sorted_by(one => (one.start, -one.end))
+    .map(one => "{one.topic} {spelled(text[one.start..one.end])}")
+  upper = (names + wordings).map(phrase => spelled(phrase).upper_ascii())
+  phrases = upper.map(phrase => phrase[..])
+  expect found(phrases[..names.size], spelled(text), phrases[names.size..]) == expected
 }
