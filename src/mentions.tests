@@ -42,6 +42,12 @@ test "a topic that the player is sure to know needs no highlight" {
   expect forgotten("[a]\n> X: a\n[b] [c]\n> Z: c + never\nb").is_empty()  // Beside a needed topic.
 }
 
+test "replies to the same question are heard together" {
+  expect forgotten("[a] [z]\n> Rosa: a + z\n[b]\n> ROSA: z + a\nb").is_empty()
+  expect forgotten("[a]\n> X: a\n[b]\n> X: a\n[c]\n> Y: c\nb").is_empty()
+  expect forgotten("[a] [z]\n> X: a\n[b]\n" + each("> Y: a", "> X: a + z") + "\nb") == ["5 b"]
+}
+
 test "a mention is reported if any route gets there without its topic" {
   expect forgotten("[a]\n> X: a\n[b] [c]\n> Y: a\n[c]\n> Z: c\nb") == ["7 b"]
 }
