@@ -95,13 +95,23 @@ fn meaning(game: Game, word: Word) -> Word? {
   game.scenes.flat_map(scene => scene.marks).first_where(mark => mark.wording.word == word)?.topic
 }
 
+// Whether the player learns the topic from anything that's said when this scene's question is
+// asked.
+fn is_in_answer(game: Game, scene: Scene, topic: Word) -> Bool {
+  game.scenes.any(
+    other => other.character == scene.character
+      and Set.of(other.needs) == Set.of(scene.needs)
+      and other.teaches(topic)
+  )
+}
+
 // Whether a player can hear this scene to its end without knowing the topic. In an unreachable
 // reply, they're given the needed topics that nobody can learn.
 fn can_miss(game: Game, scene: Scene, topic: Word) -> Bool {
   known = rounds_of(game.scenes)
-  avoiding = rounds_of(game.scenes.filter(other => not other.teaches(topic)))
+  avoiding = rounds_of(game.scenes.filter(other => not is_in_answer(game, other, topic)))
   not game.scenes[0].teaches(topic)
-    and not scene.teaches(topic)
+    and not is_in_answer(game, scene, topic)
     and not scene.needs.has(topic)
     and scene.needs.all(need => avoiding.has(need) or not known.has(need))
 }
