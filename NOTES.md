@@ -24,7 +24,8 @@
   and when names are compared or searched for. A mark that holds nothing else is blank.
 - A stray `]`, a highlight with a blank wording or topic, and one with two `|` are reported and stay
   ordinary text, like an unclosed one. In `[a [b]`, only `b` is highlighted.
-- A reply may be empty. If two replies have the same heading, the player hears both.
+- A reply may be empty. If two replies have the same character and topics, the player hears both,
+  so a highlight in one excuses a mention in the other.
 - A topic is any name that's highlighted or is in a heading. It's printed as it was first spelled.
   One with a `+` in its name can be learned, but no heading can name it.
 - A trail learns each topic in its earliest round, from the first such reply in the script. It isn't
@@ -37,5 +38,4 @@
 - Only a reply's first mention of each topic is pointed out. Unreachable replies are searched too.
   There, the player is taken to know the heading's topics, and whatever is unavoidable on the way
   to those of them that can be learned.
-- A highlight in one reply doesn't excuse a mention in another just because they share a heading.
 - The report is in English, and shows a script's control characters as U+FFFD.

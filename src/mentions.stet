@@ -2,6 +2,7 @@
 import unicode
 import ./parser { PlainText }
 import ./phrases { Phrases }
+import ./questions { Questions }
 import ./rounds { Progress }
 import ./script { PassageId, Script, TopicId, opening_scene, single_spaced }
 import ./visible
@@ -19,12 +20,12 @@ pub fn find_forgotten(
   progress: Progress,
 ) -> List<Mention> {
   mentions = first_mentions(script, plain_texts)
-  teachers = teachers_by_topic(script)
+  questions = Questions(script)
   var forgotten = Set<Mention>()
   for topic, of_topic in mentions.group_by(mention => mention.topic) {
-    if teachers[topic].has(opening_scene) { continue }
+    if questions.teaches(opening_scene, topic) { continue }
     suspects = of_topic.filter(
-      mention => not teachers[topic].has(mention.passage)
+      mention => not questions.teaches(mention.passage, topic)
         and not script.passages[mention.passage].needs.has(topic)
     )
     if suspects.is_empty() or not progress.knows(topic) {
@@ -33,7 +34,7 @@ pub fn find_forgotten(
     }
 
     // If avoiding this topic costs the player another, whoever knows that one knows this one too.
-    avoiding = rounds.play_without(script, teachers[topic])
+    avoiding = rounds.play_without(script, questions.teachers_of(topic))
     for mention in suspects {
       needs = script.passages[mention.passage].needs
       is_implied = needs.any(need => progress.knows(need) and not avoiding.knows(need))
@@ -75,13 +76,4 @@ fn phrases_of(script: Script) -> Phrases {
   }
 
   all
-}
-
-fn teachers_by_topic(script: Script) -> List<Set<PassageId>> {
-  var teachers = List.filled(script.topics.size, Set<PassageId>())
-  for id, passage in script.passages {
-    for highlight in passage.highlights { teachers[highlight.topic].add(id) }
-  }
-
-  teachers
 }

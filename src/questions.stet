@@ -1,0 +1,48 @@
+// Groups the replies that have the same heading, since the player can't hear one without the rest.
+import ./script { Passage, PassageId, Script, TopicId, topic_key }
+
+type QuestionId = Size
+
+pub type Questions {
+  asked_in: List<QuestionId>,       // For each passage.
+  replies: List<List<PassageId>>,   // For each question.
+  teaching: List<Set<QuestionId>>,  // For each topic.
+}
+
+pub fn Questions.new(script: Script) -> Questions {
+  var ids = Map<(Text, List<TopicId>), QuestionId>()
+  var all = Questions {
+    asked_in: [],
+    replies: [],
+    teaching: List.filled(script.topics.size, Set()),
+  }
+
+  for id, passage in script.passages {
+    question: QuestionId = ids.get_or_insert(heading_key(passage), all.replies.size)
+    if question == all.replies.size { all.replies.push([]) }
+    all.asked_in.push(question)
+    all.replies[question].push(id)
+    for highlight in passage.highlights { all.teaching[highlight.topic].add(question) }
+  }
+
+  all
+}
+
+fn heading_key(passage: Passage) -> (Text, List<TopicId>) {
+  match passage.origin {
+    :opening_scene => ("", [])
+    :reply(character, _) => (topic_key(character), passage.needs.sorted())
+  }
+}
+
+// Whether the topic is highlighted in this passage, or in one that's heard with it.
+pub fn Questions.teaches(self, passage: PassageId, topic: TopicId) -> Bool {
+  @teaching[topic].has(@asked_in[passage])
+}
+
+// Returns the passages that can't be heard without learning the topic at the same time.
+pub fn Questions.teachers_of(self, topic: TopicId) -> Set<PassageId> {
+  var teachers = Set<PassageId>()
+  for question in @teaching[topic] { teachers.extend(@replies[question]) }
+  teachers
+}
