@@ -17,7 +17,10 @@ data Options {
 Options is cli.Cli { script as "SCRIPT" }
 
 fn print_report<E>(parsed: Parsed, progress: Progress, print: fn(Str) fails E) {
+  // The report is about the whole game, with nothing unearned and nothing left out.
   proved require rounds.is_earned(parsed.script, progress)
+  proved require rounds.is_prompt(parsed.script, progress)
+  proved require rounds.is_finished(parsed.script, progress)
 
   report.print_trails(parsed.script, progress, print)
   print("")

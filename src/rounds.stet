@@ -57,14 +57,18 @@ pub spec fn is_prompt(script: Script, progress: Progress) -> Bool {
   }
 }
 
+// The rounds didn't stop while there was anything left to ask.
+pub spec fn is_finished(script: Script, progress: Progress) -> Bool {
+  fits(script, progress) and every id, passage in script.passages {
+    (progress.heard_in[id] is not none)
+      == every need in passage.needs { progress.lessons[need] is not none }
+  }
+}
+
 pub fn play(script: Script) -> Progress {
   claim is_earned(script, result)
   claim is_prompt(script, result)
-
-  // The rounds don't stop while there's anything left to ask.
-  claim every id, passage in script.passages {
-    result.has_heard(id) == every need in passage.needs { result.knows(need) }
-  }
+  claim is_finished(script, result)
 
   // The player starts with the opening scene, and with nothing else.
   claim every id in 0..script.passages.size { (result.heard_in[id] == 0) == (id == opening_scene) }
