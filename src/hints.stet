@@ -83,20 +83,41 @@ pub fn steps_to(
   goal: TopicId,
 ) -> List<Step> {
   proved require rounds.is_earned(script, progress), are_sources(script, progress, sources)
-  claim can_be_followed(script, result, goal)
-
-  trail = trails.trail_to(script, progress, goal) else panic("the goal is known")
-  useful = Set.of(trail.flat_map(step => script.passages[step.passage].needs) + [goal]).keys()
-  prove useful.has(goal)
-  prove every step in trail {
-    every need in script.passages[step.passage].needs { useful.has(need) }
+  proved require sources.has(goal)
+  proved require every topic in 0..script.topics.size {
+    sources.has(topic) == progress.knows(topic)
   }
 
+  claim can_be_followed(script, result, goal)
+  claim never panics
+
+  trail = trails.trail_to(script, progress, goal) else panic("the goal is known")
+  useful = useful_topics(script, trail, goal)
+  prove every topic in useful { sources.has(topic) }
   learned = by_passage(script, progress, sources, useful)
+  prove every step in trail { learned.has(step.passage) }
   trail.map(step => Step {
     passage: step.passage,
     learned: learned.get(step.passage) else panic("each step teaches something useful"),
   })
+}
+
+// Returns the topics that the trail asks about, in that order, and then the goal.
+fn useful_topics(script: Script, trail: [Lesson], goal: TopicId) -> List<TopicId> {
+  proved require every step in trail { step.passage < script.passages.size }
+  claim result.has(goal)
+  claim every step in trail {
+    every need in script.passages[step.passage].needs { result.has(need) }
+  }
+
+  claim every topic in result {
+    topic == goal or any step in trail { script.passages[step.passage].needs.has(topic) }
+  }
+
+  var useful = Set<TopicId>()
+  for step in trail { useful.extend(script.passages[step.passage].needs) }
+  useful.add(goal)
+  useful.keys()
 }
 
 // Groups these topics' sources by the passage that they're in.
@@ -107,6 +128,7 @@ fn by_passage(
   topics: [TopicId],
 ) -> Map<PassageId, List<Highlight>> {
   proved require are_sources(script, progress, sources)
+  proved require every topic in topics { sources.has(topic) }
   claim are_in_passages(script, result)
   claim every topic in topics { is_grouped(progress, result, topic) }
 

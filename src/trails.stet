@@ -11,6 +11,15 @@ pub spec fn works(script: Script, trail: [Lesson]) -> Bool {
   }
 }
 
+// Some step of the trail needs a topic that's first learned in this one.
+pub spec fn is_needed(script: Script, progress: Progress, step: Lesson, trail: [Lesson]) -> Bool {
+  any later in trail {
+    later.passage < script.passages.size and any need in script.passages[later.passage].needs {
+      need < progress.lessons.size and progress.lessons[need] == step
+    }
+  }
+}
+
 // Returns none if the topic can never be learned.
 pub fn trail_to(script: Script, progress: Progress, topic: TopicId) -> List<Lesson>? {
   proved require rounds.is_earned(script, progress)
@@ -32,6 +41,13 @@ pub fn trail_to(script: Script, progress: Progress, topic: TopicId) -> List<Less
     }
   }
 
+  // No step is a detour.
+  claim if result is some(trail) {
+    every step in trail {
+      progress.lessons[topic] == step or is_needed(script, progress, step, trail)
+    }
+  }
+
   goal = try progress.lessons[topic]
   trail = leading_to(script, progress, goal).sorted_by(lesson => (lesson.round, lesson.passage))
 
@@ -50,10 +66,12 @@ fn leading_to(script: Script, progress: Progress, goal: Lesson) -> List<Lesson> 
   }
 
   claim every step in result { is_supported(script, progress, step, result) }
+  claim every step in result { step == goal or is_needed(script, progress, step, result) }
 
   var found: List<Lesson> = [goal], seen = Set<Lesson>(), done = 0
   while done < found.size {
     invariant every step in seen { found.has(step) }
+    invariant every step in found { step == goal or is_needed(script, progress, step, found) }
     invariant every at in 0..done { is_supported(script, progress, found[at], found) }
 
     needs = script.passages[found[done].passage].needs
@@ -62,6 +80,7 @@ fn leading_to(script: Script, progress: Progress, goal: Lesson) -> List<Lesson> 
         was_heard(progress, step) and (step == goal or step.round < goal.round)
       }
 
+      invariant every step in found { step == goal or is_needed(script, progress, step, found) }
       invariant every met in needs[..at] { progress.lessons[met] is some(step) and found.has(step) }
 
       lesson = progress.lessons[need] else panic("a heard passage's needs are known")
