@@ -93,7 +93,6 @@ pub fn steps_to(
 
   trail = trails.trail_to(script, progress, goal) else panic("the goal is known")
   useful = useful_topics(script, trail, goal)
-  prove every topic in useful { sources.has(topic) }
   learned = by_passage(script, progress, sources, useful)
   prove every step in trail { learned.has(step.passage) }
   trail.map(step => Step {

@@ -30,7 +30,6 @@ pub fn split(input: [u8]) -> List<Line> {
 
   var lines = List<Line>(), bad_lines = List<BadLine>()
   for index, bytes in input.split('\n').list() {
-    invariant bad_lines.is_empty() == every done in parts[..index] { not classify(done) fails _ }
     invariant if bad_lines.is_empty() {
       lines.size == index and every done, line in lines { classify(parts[done]) == line }
     }

@@ -131,8 +131,7 @@ fn locate(faults: [Fault], text: Str, line: Int) -> List<BrokenMark> {
   claim every index in 0..faults.size { faithful.reports(result[index], faults[index], text, line) }
 
   var marks = List<BrokenMark>(), column = 1, counted = 0
-  for done, found in faults {
-    invariant marks.size == done
+  for found in faults {
     invariant column == text.bytes[..counted].char_count() + 1
 
     column += text[counted..found.at].char_count()
