@@ -1,5 +1,5 @@
 // These tests run the real main on a simulated machine.
-import server/scenarios { CommandResult, run_command }
+import server/scenarios { CommandResult, run_command, write_file }
 import ./games { Game, rounds_of }
 
 fn with_tool(scene: fn()) {
@@ -55,6 +55,44 @@ test "the whole report" with scenarios {
     """
   with_tool(() => {
     expect run_command("-", input: input) == CommandResult { exit_code: 1, stdout: expected }
+  })
+}
+
+const caleta: [u8] = embed "../examples/caleta.txt"
+
+test "the example gets the report that README.md shows" with scenarios {
+  expected = """
+    HINT TRAILS (4)
+      faro (round 0)
+        1. Watch the opening scene: learn faro (line 2)
+      niebla (round 0)
+        1. Watch the opening scene: learn niebla (line 2)
+      farero (round 1)
+        1. Watch the opening scene: learn faro (line 2)
+        2. Ask Doña Rosa about faro: learn farero ("mi compadre", line 5)
+      bote (round 2)
+        1. Watch the opening scene: learn faro (line 2), niebla (line 2)
+        2. Ask Doña Rosa about faro: learn farero ("mi compadre", line 5)
+        3. Ask Don Lucho about farero + niebla: learn bote (line 8)
+
+    UNREACHABLE REPLIES (2)
+      line 10: Ask Don Lucho about llave
+        llave is never highlighted
+      line 13: Ask La Pincoya about Caleuche + cueva
+        Caleuche is never highlighted
+        cueva is only highlighted in unreachable replies, first on line 11
+
+    BROKEN HIGHLIGHTS (1)
+      line 8, column 62: this [ is never closed
+
+    PROBABLY FORGOTTEN HIGHLIGHTS (2)
+      line 5: write [Caleuche]? The player never learns it
+      line 8: write [llave]? The player never learns it
+
+    """
+  with_tool(() => {
+    write_file("caleta.txt", caleta)
+    expect run_command("caleta.txt") == CommandResult { exit_code: 1, stdout: expected }
   })
 }
 
