@@ -8,7 +8,8 @@ that can never be reached, broken highlights, and mentions that probably should 
     tmp/main examples/caleta.txt
 
 Give `-` to read standard input. The exit code is 1 if a reply is unreachable or a highlight is
-broken, 2 if the script can't be read, and otherwise 0. Forgotten highlights are only advice.
+broken, 2 if the script can't be read or the report can't be written, and otherwise 0. Forgotten
+highlights are only advice.
 
 ## Writing a script
 
@@ -41,7 +42,8 @@ Espéralo allí a medianoche.
 | `# …` at the start of a line | A comment |
 | `\[`, `\]`, `\>`, `\#` | Ordinary punctuation |
 
-Case, extra spaces and invisible characters don't matter in a topic. Accents do: `papa` isn't `papá`.
+Case, extra spaces and invisible characters don't matter in a topic. Accents do: `papa` isn't
+`papá`.
 
 ## Reading the report
 
@@ -79,7 +81,7 @@ learned in earlier ones. A plain mention is pointed out unless the player is sur
 by the end of that reply, whichever way they came. That's why "niebla" on line 8 isn't listed.
 
 The script is replayed for each topic that's mentioned, so time grows with topics times replies:
-2,000 of each took 0.2 s, and 20,000 of each took 22 s.
+2,000 of each took 0.2 s, and 20,000 of each took about 30 s.
 
 ## What's proved and what's tested
 
@@ -94,14 +96,14 @@ Proved, for any script whose lines have been sorted into headings, comments and 
 - A topic becomes known only through a highlight in the opening scene or in a reply whose own topics
   were all learned in earlier rounds.
 - Nothing reachable is missed. Every highlight that's heard is learned, and every reply is heard in
-  the first round after its topics are known.
+  the first round after its topics are known. The report is only ever given such a finished game.
 - Every known topic has a trail, which starts at the opening scene. It works for a player who picks
   up only the topics that its steps name: each step needs only what earlier ones name, and the last
   one names the topic. Each topic that a step names is highlighted in that step's passage, with that
-  wording and on that line.
+  wording and on that line. Working out those steps can't crash.
 
 The sorting is proved to keep every line in its place, and to refuse a script only for a line that
-is refused by itself. All of these proofs are about runs that finish without a crash.
+is refused by itself. Otherwise, these proofs are about runs that finish without a crash.
 
 The proofs take these small rules as the code has them, so they're only tested:
 - Whether one line is a heading, a comment, dialogue or refused, and how a heading splits into a
@@ -110,16 +112,17 @@ The proofs take these small rules as the code has them, so they're only tested:
   and `Mark.fault`).
 - Which spellings are the same topic, and how a name or a wording is tidied (`script.topic_key` and
   `single_spaced`).
+- Which characters are invisible, and so ignored by all three of those (`visible`).
 
 Also only tested:
 - Turning the results into the report's text, and the exit codes. That includes the spelling that's
   printed for a topic, the order of each list, which of two equally early replies a trail takes, and
   why a reply is unreachable.
 - Finding forgotten highlights.
-- That the program finishes, and doesn't crash.
+- That the program finishes, and that the rest of it doesn't crash.
 
 The tests draw games with several spellings of each topic, replies of several lines that need up to
 five topics, and good and broken marks on the same line. Each section of their reports is compared
 with a slow model's, and a simulated player follows each printed trail to the letter. Jumbles of
-brackets, bars and backslashes are compared with a slow reader. test/large.sh runs the built program
-on large scripts.
+brackets, bars and backslashes are compared with a slow reader. Every invisible character is tried
+at a line's ends and inside a name. test/large.sh runs the built program on large scripts.
