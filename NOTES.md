@@ -1,26 +1,16 @@
 # Notes
 
-## Open questions
-- SPEC.md gives no script format. Do the writers already have one? This program's uses only
-  punctuation, so that it suits a script in any language.
-- Can one reply replace another in the game? Here none does: `Rosa: faro` and `Rosa: faro + llave`
-  are separate questions, every character can always be asked, and no topic is ever forgotten. Two
-  replies with the same heading are both heard. If the game plays only one, a trail may fail.
-- Should a bracket in a heading's character be refused? `> Rosa [enojada: faro` is taken as a name,
-  so its brackets teach nothing and aren't reported.
-- Should a topic with a `+` be refused, or have an escape? No heading can name it.
-- Should `O’Higgins` and `O'Higgins` be one topic? Here they're two.
-- Should "faros" be a mention of `faro`, and a wording that hides two topics a mention of both?
-  Either would find more forgotten highlights, and give more false alarms.
-- How large do the scripts get? Finding mentions is slow beyond a few thousand topics.
-
 ## Rules that must always hold
-1. A topic becomes known only through the opening scene or a reply that the player can already reach.
-2. A reply is called unreachable only if no way of playing reaches it.
-3. Every topic that can be learned has a hint trail, and the trail works when followed in order.
+1. A topic becomes known only through the opening scene, or a reply or a meeting that the player can
+   already reach.
+2. A reply or a meeting is called unreachable only if no way of playing reaches it.
+3. Every topic that can be learned and every character who can be met has a trail. It works when
+   followed in order, and meets each character before asking them, if the script has meetings.
 4. An unclosed highlight stays ordinary text, unlocks nothing and is reported with its line.
 5. A mention without a highlight unlocks nothing, and is pointed out if the player may not know its
    topic yet.
+6. In a script with meetings, no reply is heard, and nothing is learned from it, before its
+   character is met.
 
 ## Other rules
 - A script gets no report if it has a malformed heading or invalid UTF-8, or if a line has another
@@ -34,19 +24,36 @@
   ordinary text, like an unclosed one. In `[a [b]`, only `b` is highlighted.
 - A backslash can't itself be escaped, and doesn't escape `|`. A heading can't name a topic that has
   a bracket in it, and a `#` in a heading doesn't start a comment.
-- A reply may be empty. If two replies have the same character and topics, the player hears both,
-  so a highlight in one excuses a mention in the other.
+- `>> Rosa` and `>> Rosa: faro + llave` start a meeting, whose greeting is read like a reply. Its
+  heading is refused for the same faults as a reply's, except that it needs no colon. Either heading
+  is refused if its character has `[` or `]`, even after a backslash.
+- Only invisible characters may stand between a meeting's two `>`. `> > Rosa: faro` is a reply.
+- Characters' names are compared as topics' names are, but aren't topics. A character is printed as
+  the heading in question spells it. `O’Higgins` and `O'Higgins` are two names.
+- In a script with any meeting, a reply is heard in the first round after its topics are known and
+  its character is met, by any of their meetings. A meeting is heard in the first round after its
+  topics are known, or in round 1 if it needs none, even if its character was already met.
+- A reply or a greeting may be empty. None replaces another, and nothing is forgotten. If two
+  replies, or two meetings, have the same character and topics, the player hears both, so a
+  highlight in one excuses a mention in the other. A meeting and a reply are never heard together.
 - A topic is any name that's highlighted or is in a heading. It's printed as it was first spelled.
   One with a `+` in its name can be learned, but no heading can name it.
-- A trail learns each topic in its earliest round, from the first such reply in the script. It isn't
-  always the trail with the fewest questions. Its steps name only the topics that it uses, in the
-  order that it first asks about them.
+- A trail learns each topic in its earliest round, from the first such reply or meeting in the
+  script, and meets each character that it asks in the same way. It isn't always the trail with the
+  fewest questions. It starts with the opening scene, and its steps go by round and then by line.
+  They name only the topics that it uses, in the order that a question or a meeting first needs them.
+- A script with any meeting gets MEETING TRAILS, even if nobody can be met. It has the trail to each
+  character's earliest meeting, by that meeting's round and then its line.
+- A meeting that's never heard counts as an unreachable reply. If a reply's character is never met,
+  that's its first reason, with the line of their first meeting if they have any.
 - A mention is a topic's name, or a wording of five or more characters that hides it somewhere, as
   whole words within one line. Plurals aren't matched. A name doesn't count inside a longer name,
   nor a wording inside any longer phrase, but otherwise mentions may overlap. A phrase with several
   meanings is taken as a name, or else as its first use.
 - A highlight's bracket ends a word, so `[guarda]bosque` mentions `bosque`.
-- Only a reply's first mention of each topic is pointed out. Unreachable replies are searched too.
-  There, the player is taken to know the heading's topics, and whatever is unavoidable on the way
-  to those of them that can be learned.
+- Only a reply's or a greeting's first mention of each topic is pointed out. Unreachable ones are
+  searched too. There, the player is taken to know the heading's topics, and whatever is unavoidable
+  on the way to those of them that can be learned.
+- In any reply whose character can be met, the player also knows whatever is unavoidable on the way
+  to meeting them, by whichever meeting, greeting included.
 - The report is in English, and shows a script's control characters as U+FFFD.
