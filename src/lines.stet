@@ -11,6 +11,7 @@ pub table LineFault | message: Str {
   no_character      | "the heading names no character"
   blank_topic       | "the heading is missing a topic"
   mark_in_heading   | "a heading's topics are written without [, ] or |"
+  mark_in_character | "a heading's character is written without [ or ]"
 }
 
 // Lines count from 1.
@@ -75,5 +76,6 @@ fn read_heading(text: Str) -> Heading {
 
   names = topics.split('+').list()
   if names.any(name => visible.is_blank(name)) { fail LineFault.blank_topic }
+  if character.has('[') or character.has(']') { fail LineFault.mark_in_character }
   Heading { character, names }
 }

@@ -18,3 +18,8 @@ test "what can't be seen at a line's ends doesn't change what kind of line it is
     }
   }
 }
+
+test "a heading's character can't have a bracket" {
+  character = each("Rosa [enojada", "Rosa]", "[Rosa]", `Rosa \[enojada\]`)
+  expect fault_of("> {character}: faro") == :mark_in_character
+}

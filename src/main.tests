@@ -115,6 +115,16 @@ test "exit codes and errors" with scenarios {
   })
 }
 
+test "a bracket in a heading's character is refused with its line" with scenarios {
+  input = "Hay un [faro].\nY nada más.\n> Rosa [enojada: faro\nVete.\n"
+  with_tool(() => {
+    expect run_command("-", input: input) == CommandResult {
+      exit_code: 2,
+      stderr: "keyword-trail: line 3: a heading's character is written without [ or ]\n",
+    }
+  })
+}
+
 test "a script can't send control codes to the terminal" with scenarios {
   with_tool(() => {
     expect run_command("-", input: "[a\u{1b}c]").stdout.contains("  a\u{fffd}c (round 0)")
