@@ -15,9 +15,10 @@ pub spec fn passage_on(lines: [Line], line: Int) -> Int {
 
 // The reply has the heading's character, and needs exactly the topics that it names.
 pub spec fn is_reply_for(script: Script, passage: Passage, heading: Heading, line: Int) -> Bool {
-  passage.origin is :reply(character, at)
-    and at == line
-    and is_single_spaced(character, heading.character)
+  passage.origin is :reply(speaker)
+    and speaker.line == line
+    and script.is_called(speaker.character, heading.character)
+    and is_single_spaced(speaker.name, heading.character)
     and (every name in heading.names {
       any need in passage.needs { script.is_named(need, name) }
     })

@@ -21,6 +21,9 @@ pub table Word | lower: Str  | upper: Str  | decomposed: Str    | disguised: Str
 // The other two are only ever wordings.
 const topic_words: List<Word> = [:faro, :llave, :potato, :father, :rosa, :cueva, :bote]
 
+// One character has a topic's name, which mustn't make them that topic.
+const cast: List<Word> = [:rosa, :old_man]
+
 // Brackets that fail to highlight a word, and what the report says of the first one.
 table Slip        | before: Str | after: Str | complaint: Str? {
   unclosed        | "["         | ""         | "this [ is never closed"
@@ -39,7 +42,8 @@ pub data Complaint { line: Int, column: Int, message: Text }
 
 // The opening scene, which has no character, or a reply.
 pub data Scene {
-  character: Text? = none,
+  character: Word? = none,
+  spelled: Text = "",  // The character's name, as this heading has it.
   line: Int = 0,
   needs: List<Word> = [],
   marks: List<Mark> = [],
@@ -91,7 +95,7 @@ fn Writer.spaced(edit self, text: Str) -> Text {
 // characters, some replies have the same heading.
 fn Writer.add_heading(edit self) -> Scene {
   @line += 1
-  character: Text = @pick(["Don Lucho", "Pincoya"])
+  character = @phrase(cast)
   taught = Set.of(@game.scenes.flat_map(scene => scene.marks.map(mark => mark.topic))).keys()
   var needs = List<Word>(), names = List<Text>()
   for _ in 0..@pick([1, 1, 1, 2, 2, 3, 4, 5]) {
@@ -101,9 +105,9 @@ fn Writer.add_heading(edit self) -> Scene {
     names.push(@spaced(name.spelled))
   }
 
-  heading = "{@spaced(">")}{@spaced(character)}:{names.join("+")}\n"
+  heading = "{@spaced(">")}{@spaced(character.spelled)}:{names.join("+")}\n"
   @game.text.add(heading)
-  Scene { character, line: @line, needs }
+  Scene { character: character.word, spelled: character.spelled, line: @line, needs }
 }
 
 fn Writer.add_scene(edit self, take scene: Scene) {

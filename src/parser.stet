@@ -5,7 +5,7 @@ import ./brackets { Pair }
 import ./dialogue { Fault, MarkFault, Span, mark_at }
 import ./faithful
 import ./lines { Heading, Line }
-import ./script { Highlight, PassageId, Script, TopicId, single_spaced }
+import ./script { Highlight, PassageId, Script, Speaker, TopicId, single_spaced }
 
 // Lines and columns count from 1, and columns count characters.
 pub data BrokenMark { line: Int, column: Int, fault: MarkFault }
@@ -73,7 +73,9 @@ fn start_reply(edit script: Script, heading: Heading, line: Int) {
     needs.add(script.topic_named(name))
   }
 
-  script.start_reply(single_spaced(heading.character), line, needs.keys())
+  character = script.character_called(heading.character)
+  speaker = Speaker { character, name: single_spaced(heading.character), line }
+  script.start_reply(speaker, needs.keys())
 }
 
 fn add_highlights(edit script: Script, pairs: [Pair], text: Str, line: Int) {

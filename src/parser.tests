@@ -24,7 +24,7 @@ test "a script is an opening scene and then replies" {
       highlights: [Highlight { topic: 0, wording: "faro", line: 1 }],
     },
     Passage {
-      origin: :reply("Doña Rosa", 4),
+      origin: :reply(Speaker { character: 0, name: "Doña Rosa", line: 4 }),
       needs: [0, 1],
       highlights: [Highlight { topic: 2, wording: "él", line: 5 }],
     },
@@ -144,10 +144,17 @@ test "a game is read as it was written" (seed: u64) {
   names = parsed.script.topics.map(topic => topic.name)
   expect names == game.names.values()
   expect parsed.script.passages.size == game.scenes.size
+  cast = Set.of(game.scenes.filter_map(scene => scene.character)).keys()
   for id, scene in game.scenes {
     passage = parsed.script.passages[id]
     expect passage.origin
-      == if scene.character is some(who) { :reply(who, scene.line) } else { :opening_scene }
+      == if scene.character is some(who) {
+        character = cast.find(who) else panic("everyone is in the cast")
+        :reply(Speaker { character, name: scene.spelled, line: scene.line })
+      } else {
+        :opening_scene
+      }
+
     expect passage.needs.map(need => names[need]) == scene.needs.map(word => game.name(word))
     expect passage.highlights.map(each => (names[each.topic], each.wording, each.line))
       == scene.marks.map(mark => (game.name(mark.topic), mark.wording.spelled, mark.wording.line))

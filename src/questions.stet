@@ -1,7 +1,8 @@
 // Groups the replies that have the same heading, since the player can't hear one without the rest.
-import ./script { Passage, PassageId, Script, TopicId, topic_key }
+import ./script { CharacterId, Passage, PassageId, Script, TopicId }
 
 type QuestionId = Size
+type HeadingKey = opening_scene | reply(CharacterId, List<TopicId>)
 
 pub type Questions {
   asked_in: List<QuestionId>,       // For each passage.
@@ -10,7 +11,7 @@ pub type Questions {
 }
 
 pub fn Questions.new(script: Script) -> Questions {
-  var ids = Map<(Text, List<TopicId>), QuestionId>()
+  var ids = Map<HeadingKey, QuestionId>()
   var all = Questions {
     asked_in: [],
     replies: [],
@@ -28,10 +29,10 @@ pub fn Questions.new(script: Script) -> Questions {
   all
 }
 
-fn heading_key(passage: Passage) -> (Text, List<TopicId>) {
+fn heading_key(passage: Passage) -> HeadingKey {
   match passage.origin {
-    :opening_scene => ("", [])
-    :reply(character, _) => (topic_key(character), passage.needs.sorted())
+    :opening_scene => :opening_scene
+    :reply(speaker) => :reply(speaker.character, passage.needs.sorted())
   }
 }
 

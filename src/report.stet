@@ -25,8 +25,8 @@ pub fn print_trails<E>(script: Script, progress: Progress, print: fn(Str) fails 
 fn describe_action(script: Script, passage: Passage) -> Text {
   match passage.origin {
     :opening_scene => "Watch the opening scene"
-    :reply(character, _) =>
-      "Ask {character} about {passage.needs.map(need => script.topics[need].name).join(" + ")}"
+    :reply(speaker) =>
+      "Ask {speaker.name} about {passage.needs.map(need => script.topics[need].name).join(" + ")}"
   }
 }
 
@@ -49,8 +49,8 @@ pub fn print_unreachable<E>(script: Script, progress: Progress, print: fn(Str) f
   print("UNREACHABLE REPLIES ({progress.unheard_count()})")
   for id, passage in script.passages {
     if progress.has_heard(id) { continue }
-    :reply(_, line) = passage.origin else panic("the opening scene needs no topic")
-    print("  line {line}: {describe_action(script, passage)}")
+    speaker = passage.origin.speaker() else panic("the opening scene needs no topic")
+    print("  line {speaker.line}: {describe_action(script, passage)}")
     for need in passage.needs {
       if progress.knows(need) { continue }
       reason = if first_highlights.get(need) is some(first) {

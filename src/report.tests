@@ -9,8 +9,8 @@ fn trail_lines(game: Game) -> List<Text> {
 }
 
 fn Game.action(self, scene: Scene) -> Text {
-  character = scene.character else return "Watch the opening scene"
-  "Ask {character} about {scene.needs.map(word => @name(word)).join(" + ")}"
+  if scene.character is none { return "Watch the opening scene" }
+  "Ask {scene.spelled} about {scene.needs.map(word => @name(word)).join(" + ")}"
 }
 
 fn Game.lesson(self, mark: Mark) -> Text {

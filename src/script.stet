@@ -2,8 +2,9 @@
 import unicode
 import ./visible
 
-pub type TopicId = Size    // A position in `Script.topics`.
-pub type PassageId = Size  // A position in `Script.passages`.
+pub type TopicId = Size      // A position in `Script.topics`.
+pub type CharacterId = Size  // A position in `Script.characters`.
+pub type PassageId = Size    // A position in `Script.passages`.
 
 pub const opening_scene: PassageId = 0
 
@@ -12,16 +13,30 @@ pub data Topic {
   needed_by: List<PassageId> = [],
 }
 
+pub data Character { replies: List<PassageId> = [] }
+
 pub data Highlight { topic: TopicId, wording: Text, line: Int }
 
-pub type Origin = opening_scene | reply(character: Text, line: Int)
+// Who a heading names, and how it spells them.
+pub data Speaker { character: CharacterId, name: Text, line: Int }
+
+pub type Origin = opening_scene | reply(Speaker)
+
+pub fn Origin.speaker(self) -> read Speaker? {
+  match self {
+    :opening_scene => none
+    :reply(speaker) => speaker
+  }
+}
 
 pub data Passage { origin: Origin, needs: List<TopicId>, highlights: List<Highlight> }
 
 pub type Script {
   pub readonly topics: List<Topic> = [],
+  pub readonly characters: List<Character> = [],
   pub readonly passages: List<Passage>,
   topic_by_key: Map<Text, TopicId> = Map(),
+  character_by_key: Map<Text, CharacterId> = Map(),
 }
   // The opening scene comes first, and it's the only passage that the player gets for nothing.
   claim @passages.size > 0
@@ -47,6 +62,22 @@ pub type Script {
     every need in passage.needs { need < @topics.size and @topics[need].needed_by.has(id) }
   }
 
+  // The same goes for characters.
+  claim every _, character in @character_by_key { character < @characters.size }
+  claim every key, character in @character_by_key {
+    every other_key, other in @character_by_key {
+      if character == other { key == other_key }
+    }
+  }
+  claim every character in @characters {
+    every id in character.replies { id < @passages.size }
+  }
+  claim every id, passage in @passages {
+    if passage.origin is :reply(speaker) {
+      speaker.character < @characters.size and @characters[speaker.character].replies.has(id)
+    }
+  }
+
 pub fn Script.new() -> Script {
   Script { passages: [Passage { origin: :opening_scene, needs: [], highlights: [] }] }
 }
@@ -64,12 +95,23 @@ pub spec fn Script.is_named(self, topic: Int, name: Str) -> Bool {
   topic_key(name) returns _ and @topic_by_key.get(topic_key(name)) is some(found) and found == topic
 }
 
+pub spec fn Script.is_called(self, character: Int, name: Str) -> Bool {
+  topic_key(name) returns _
+    and @character_by_key.get(topic_key(name)) is some(found)
+    and found == character
+}
+
 pub spec fn Script.keeps_names_of(self, earlier: Script) -> Bool {
-  every topic: TopicId {
+  (every topic: TopicId {
     every name: Str {
       if earlier.is_named(topic, name) { @is_named(topic, name) }
     }
-  }
+  })
+    and every character: CharacterId {
+      every name: Str {
+        if earlier.is_called(character, name) { @is_called(character, name) }
+      }
+    }
 }
 
 // Returns the topic with this name, and adds it if it's new.
@@ -85,13 +127,26 @@ pub fn Script.topic_named(edit self, name: Str) -> TopicId {
   @topics.size - 1
 }
 
-pub fn Script.start_reply(edit self, character: Str, line: Int, take needs: List<TopicId>) {
+// The same for a character, whose name is compared as a topic's is.
+pub fn Script.character_called(edit self, name: Str) -> CharacterId {
+  claim @is_called(result, name) and @keeps_names_of(old self)
+  claim @passages == old @passages
+
+  key = topic_key(name)
+  if @character_by_key.get(key) is some(character) { return character }
+
+  @character_by_key[key] = @characters.size
+  @characters.push(Character {})
+  @characters.size - 1
+}
+
+pub fn Script.start_reply(edit self, take speaker: Speaker, take needs: List<TopicId>) {
   require not needs.is_empty()
+  require speaker.character < @characters.size
   require every need in needs { need < @topics.size }
   claim @keeps_names_of(old self)
   claim @passages
-    == old @passages
-      + [Passage { origin: :reply(character, line), needs: old needs, highlights: [] }]
+    == old @passages + [Passage { origin: :reply(old speaker), needs: old needs, highlights: [] }]
 
   for at, need in needs {
     invariant every topic in needs[..at] { @topics[topic].needed_by.has(@passages.size) }
@@ -99,7 +154,8 @@ pub fn Script.start_reply(edit self, character: Str, line: Int, take needs: List
     @topics[need].needed_by.push(@passages.size)
   }
 
-  @passages.push(Passage { origin: :reply(character, line), needs, highlights: [] })
+  @characters[speaker.character].replies.push(@passages.size)
+  @passages.push(Passage { origin: :reply(speaker), needs, highlights: [] })
 }
 
 pub spec fn Script.last_highlights(self) -> [Highlight] { @passages[@passages.size - 1].highlights }
@@ -137,4 +193,12 @@ test "a topic's accents matter" {
   var script = Script()
   potato = script.topic_named("papa")
   expect script.topic_named("papá") != potato
+}
+
+test "a character's name is compared as a topic's is, but isn't one" {
+  var script = Script()
+  rosa = script.character_called(" Doña  Rosa ")
+  expect script.character_called(each("DOÑA ROSA", "don\u{303}a ro\u{ad}sa")) == rosa
+  expect script.character_called("Dona Rosa") != rosa
+  expect script.topics.is_empty()
 }
