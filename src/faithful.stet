@@ -13,9 +13,10 @@ pub spec fn passage_on(lines: [Line], line: Int) -> Int {
   passage_on(lines, line - 1) + Int(lines[line - 1] is :heading(_))
 }
 
-// The reply has the heading's character, and needs exactly the topics that it names.
-pub spec fn is_reply_for(script: Script, passage: Passage, heading: Heading, line: Int) -> Bool {
-  passage.origin is :reply(speaker)
+// The passage has the heading's kind and character, and needs exactly the topics that it names.
+pub spec fn is_passage_for(script: Script, passage: Passage, heading: Heading, line: Int) -> Bool {
+  (passage.origin is :meeting(_)) == heading.is_meeting
+    and passage.origin.speaker() is some(speaker)
     and speaker.line == line
     and script.is_called(speaker.character, heading.character)
     and is_single_spaced(speaker.name, heading.character)
@@ -28,11 +29,11 @@ pub spec fn is_reply_for(script: Script, passage: Passage, heading: Heading, lin
 }
 
 // Here and below, `read` is how many of the lines have been read.
-pub spec fn has_replies(lines: [Line], read: Int, script: Script) -> Bool {
+pub spec fn has_passages(lines: [Line], read: Int, script: Script) -> Bool {
   script.passages.size == passage_on(lines, read) + 1 and every index, line in lines {
     if index < read and line is :heading(heading) {
       id = passage_on(lines, index + 1)
-      id < script.passages.size and is_reply_for(script, script.passages[id], heading, index + 1)
+      id < script.passages.size and is_passage_for(script, script.passages[id], heading, index + 1)
     }
   }
 }
@@ -124,7 +125,7 @@ pub spec fn keeps_unclosed(lines: [Line], read: Int, plain_texts: [PlainText]) -
 }
 
 pub spec fn is_read_up_to(lines: [Line], read: Int, parsed: Parsed) -> Bool {
-  has_replies(lines, read, parsed.script)
+  has_passages(lines, read, parsed.script)
     and invents_no_highlight(lines, parsed.script)
     and misses_no_highlight(lines, read, parsed.script)
     and invents_no_fault(lines, parsed.broken_marks)

@@ -40,8 +40,9 @@ pub data Phrase { word: Word, spelled: Text, line: Int }
 pub data Mark { topic: Word, wording: Phrase }
 pub data Complaint { line: Int, column: Int, message: Text }
 
-// The opening scene, which has no character, or a reply.
+// The opening scene, which has no character, a reply or a meeting.
 pub data Scene {
+  is_meeting: Bool = false,
   character: Word? = none,
   spelled: Text = "",  // The character's name, as this heading has it.
   line: Int = 0,
@@ -59,12 +60,13 @@ pub data Game {
 
 type Writer { rng: Rng, game: Game = Game {}, line: Int = 0 }
 
-pub fn Game.new(seed: u64) -> Game {
+// Even with meetings allowed, a few games have none.
+pub fn Game.new(seed: u64, with_meetings: Bool = false) -> Game {
   var writer = Writer { rng: random.new(seed) }
   writer.add_scene(Scene {})
-  for _ in 0..writer.rng.below(12) {
-    reply = writer.add_heading()
-    writer.add_scene(reply)
+  for _ in 0..writer.rng.below(if with_meetings { 16 } else { 12 }) {
+    scene = writer.add_heading(with_meetings and writer.rng.chance(0.35))
+    writer.add_scene(scene)
   }
 
   var game = writer.game
@@ -92,22 +94,25 @@ fn Writer.spaced(edit self, text: Str) -> Text {
 }
 
 // Most needs are highlighted further up, or few replies would be reachable. With only two
-// characters, some replies have the same heading.
-fn Writer.add_heading(edit self) -> Scene {
+// characters, some scenes have the same heading.
+fn Writer.add_heading(edit self, is_meeting: Bool) -> Scene {
   @line += 1
   character = @phrase(cast)
   taught = Set.of(@game.scenes.flat_map(scene => scene.marks.map(mark => mark.topic))).keys()
   var needs = List<Word>(), names = List<Text>()
-  for _ in 0..@pick([1, 1, 1, 2, 2, 3, 4, 5]) {
+  count = if is_meeting { @pick([0, 0, 1, 1, 1, 2, 3]) } else { @pick([1, 1, 1, 2, 2, 3, 4, 5]) }
+  for _ in 0..count {
     is_blind = taught.is_empty() or @rng.chance(0.15)
     name = if is_blind { @name(topic_words) } else { @name(taught.last_items(4)) }
     needs.push_unique(name.word)
     names.push(@spaced(name.spelled))
   }
 
-  heading = "{@spaced(">")}{@spaced(character.spelled)}:{names.join("+")}\n"
+  arrow = if is_meeting { ">>" } else { ">" }
+  topics = if names.is_empty() { "" } else { ":{names.join("+")}" }
+  heading = "{@spaced(arrow)}{@spaced(character.spelled)}{topics}\n"
   @game.text.add(heading)
-  Scene { character: character.word, spelled: character.spelled, line: @line, needs }
+  Scene { is_meeting, character: character.word, spelled: character.spelled, line: @line, needs }
 }
 
 fn Writer.add_scene(edit self, take scene: Scene) {

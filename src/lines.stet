@@ -1,4 +1,5 @@
 // Splits a script into headings, comments and lines of dialogue.
+import unicode
 import ./visible
 
 // A script with one of these faults is refused, since a guess could give a wrong trail.
@@ -18,7 +19,8 @@ pub table LineFault | message: Str {
 pub data BadLine { line: Int, fault: LineFault }
 pub data BadScript { lines: List<BadLine> }
 
-pub data Heading { character: Str, names: List<Str> }
+// `>` starts a reply, and `>>` a meeting. Only a meeting may name no topic.
+pub data Heading { is_meeting: Bool, character: Str, names: List<Str> }
 pub type Line = heading(Heading) | comment | dialogue(Str)
 
 pub fn split(input: [u8]) -> List<Line> {
@@ -69,13 +71,23 @@ fn seam_fault(char: Char) -> LineFault? {
   }
 }
 
+// The text is what follows the first `>`.
 fn read_heading(text: Str) -> Heading {
-  (character, some(topics)) = text.cut(':') else fail LineFault.no_colon
+  (_, shown) = unicode.split_prefix_where(text, visible.is_invisible)
+  is_meeting = shown.starts_with(">")
+  (character, topics) = (if is_meeting { shown[1..] } else { text }).cut(':')
+  if topics is none and not is_meeting { fail LineFault.no_colon }
   if visible.is_blank(character) { fail LineFault.no_character }
-  if topics.bytes.any(byte => byte is '[' | ']' | '|') { fail LineFault.mark_in_heading }
 
-  names = topics.split('+').list()
-  if names.any(name => visible.is_blank(name)) { fail LineFault.blank_topic }
+  names: List<Str> = if topics is some(listed) { read_topics(listed) } else { [] }
   if character.has('[') or character.has(']') { fail LineFault.mark_in_character }
-  Heading { character, names }
+  Heading { is_meeting, character, names }
+}
+
+fn read_topics(text: Str) -> List<Str> {
+  if text.bytes.any(byte => byte is '[' | ']' | '|') { fail LineFault.mark_in_heading }
+
+  names = text.split('+').list()
+  if names.any(name => visible.is_blank(name)) { fail LineFault.blank_topic }
+  names
 }

@@ -125,6 +125,37 @@ test "a bracket in a heading's character is refused with its line" with scenario
   })
 }
 
+test "a meeting with a colon and no topic is refused with its line" with scenarios {
+  with_tool(() => {
+    expect run_command("-", input: "Hay un [faro].\n>> Rosa:\nHola.\n") == CommandResult {
+      exit_code: 2,
+      stderr: "keyword-trail: line 2: the heading is missing a topic\n",
+    }
+  })
+}
+
+test "an escaped >> starts no meeting" with scenarios {
+  input = "Hay un [faro].\n> Rosa: faro\n\\>> Lucho: dice el letrero del [bote].\n"
+  expected = """
+    HINT TRAILS (2)
+      faro (round 0)
+        1. Watch the opening scene: learn faro (line 1)
+      bote (round 1)
+        1. Watch the opening scene: learn faro (line 1)
+        2. Ask Rosa about faro: learn bote (line 3)
+
+    UNREACHABLE REPLIES (0)
+
+    BROKEN HIGHLIGHTS (0)
+
+    PROBABLY FORGOTTEN HIGHLIGHTS (0)
+
+    """
+  with_tool(() => {
+    expect run_command("-", input: input) == CommandResult { exit_code: 0, stdout: expected }
+  })
+}
+
 test "a script can't send control codes to the terminal" with scenarios {
   with_tool(() => {
     expect run_command("-", input: "[a\u{1b}c]").stdout.contains("  a\u{fffd}c (round 0)")

@@ -5,7 +5,7 @@ import ./brackets { Pair }
 import ./dialogue { Fault, MarkFault, Span, mark_at }
 import ./faithful
 import ./lines { Heading, Line }
-import ./script { Highlight, PassageId, Script, Speaker, TopicId, single_spaced }
+import ./script { Highlight, Origin, PassageId, Script, Speaker, TopicId, single_spaced }
 
 // Lines and columns count from 1, and columns count characters.
 pub data BrokenMark { line: Int, column: Int, fault: MarkFault }
@@ -35,7 +35,7 @@ pub fn parse(input: [u8]) -> Parsed {
     spec before = parsed
     match line {
       :heading(heading) => {
-        start_reply(edit parsed.script, heading, index + 1)
+        start_passage(edit parsed.script, heading, index + 1)
         proof after_heading(all, index, heading, before.script, parsed.script)
       }
       :dialogue(text) => {
@@ -56,8 +56,8 @@ pub fn parse(input: [u8]) -> Parsed {
   parsed
 }
 
-fn start_reply(edit script: Script, heading: Heading, line: Int) {
-  claim adds_reply(old script, script, heading, line)
+fn start_passage(edit script: Script, heading: Heading, line: Int) {
+  claim adds_passage(old script, script, heading, line)
 
   var needs = Set<TopicId>()
   for done, name in heading.names {
@@ -75,7 +75,8 @@ fn start_reply(edit script: Script, heading: Heading, line: Int) {
 
   character = script.character_called(heading.character)
   speaker = Speaker { character, name: single_spaced(heading.character), line }
-  script.start_reply(speaker, needs.keys())
+  origin: Origin = if heading.is_meeting { :meeting(speaker) } else { :reply(speaker) }
+  script.start_passage(origin, needs.keys())
 }
 
 fn add_highlights(edit script: Script, pairs: [Pair], text: Str, line: Int) {

@@ -64,7 +64,7 @@ test "a heading isn't read as dialogue after a joined file that had no last line
 const seams: List<Text> = ["\r", "\u{b}", "\u{c}", "\u{85}", "\u{2028}", "\u{2029}", "\u{feff}"]
 
 test "two lines of a game that meet at any seam but LF are never read as one" (seed: u64) {
-  lines = Game(seed).text.trim_prefix("\u{feff}").lines()
+  lines = Game(seed, with_meetings: each(false, true)).text.trim_prefix("\u{feff}").lines()
   for at in 1..lines.size {
     seam = seams[(Int(seed % 7) + at) % seams.size]
     text = lines[..at].join("\n") + seam + lines[at..].join("\n")
@@ -139,18 +139,20 @@ test "with no closing brackets, a game teaches nothing and each mark is reported
 }
 
 test "a game is read as it was written" (seed: u64) {
-  game = Game(seed)
+  game = Game(seed, with_meetings: each(false, true))
   parsed = parse(game.text)
   names = parsed.script.topics.map(topic => topic.name)
   expect names == game.names.values()
   expect parsed.script.passages.size == game.scenes.size
+  expect parsed.script.has_meetings == game.scenes.any(scene => scene.is_meeting)
   cast = Set.of(game.scenes.filter_map(scene => scene.character)).keys()
   for id, scene in game.scenes {
     passage = parsed.script.passages[id]
     expect passage.origin
       == if scene.character is some(who) {
         character = cast.find(who) else panic("everyone is in the cast")
-        :reply(Speaker { character, name: scene.spelled, line: scene.line })
+        speaker = Speaker { character, name: scene.spelled, line: scene.line }
+        if scene.is_meeting { :meeting(speaker) } else { :reply(speaker) }
       } else {
         :opening_scene
       }

@@ -1,8 +1,13 @@
 // Groups the replies that have the same heading, since the player can't hear one without the rest.
+// Meetings are grouped in the same way, but never with a reply.
 import ./script { CharacterId, Passage, PassageId, Script, TopicId }
 
 type QuestionId = Size
-type HeadingKey = opening_scene | reply(CharacterId, List<TopicId>)
+
+type HeadingKey =
+  | opening_scene
+  | reply(CharacterId, List<TopicId>)
+  | meeting(CharacterId, List<TopicId>)
 
 pub type Questions {
   asked_in: List<QuestionId>,       // For each passage.
@@ -33,6 +38,7 @@ fn heading_key(passage: Passage) -> HeadingKey {
   match passage.origin {
     :opening_scene => :opening_scene
     :reply(speaker) => :reply(speaker.character, passage.needs.sorted())
+    :meeting(speaker) => :meeting(speaker.character, passage.needs.sorted())
   }
 }
 

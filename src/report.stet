@@ -23,10 +23,12 @@ pub fn print_trails<E>(script: Script, progress: Progress, print: fn(Str) fails 
 }
 
 fn describe_action(script: Script, passage: Passage) -> Text {
+  topics = passage.needs.map(need => script.topics[need].name).join(" + ")
   match passage.origin {
     :opening_scene => "Watch the opening scene"
-    :reply(speaker) =>
-      "Ask {speaker.name} about {passage.needs.map(need => script.topics[need].name).join(" + ")}"
+    :reply(speaker) => "Ask {speaker.name} about {topics}"
+    :meeting(speaker) if passage.needs.is_empty() => "Meet {speaker.name}"
+    :meeting(speaker) => "Meet {speaker.name}, knowing {topics}"
   }
 }
 

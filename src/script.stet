@@ -20,12 +20,12 @@ pub data Highlight { topic: TopicId, wording: Text, line: Int }
 // Who a heading names, and how it spells them.
 pub data Speaker { character: CharacterId, name: Text, line: Int }
 
-pub type Origin = opening_scene | reply(Speaker)
+pub type Origin = opening_scene | reply(Speaker) | meeting(Speaker)
 
 pub fn Origin.speaker(self) -> read Speaker? {
   match self {
     :opening_scene => none
-    :reply(speaker) => speaker
+    :reply(speaker) | :meeting(speaker) => speaker
   }
 }
 
@@ -35,15 +35,17 @@ pub type Script {
   pub readonly topics: List<Topic> = [],
   pub readonly characters: List<Character> = [],
   pub readonly passages: List<Passage>,
+  pub readonly has_meetings: Bool = false,
   topic_by_key: Map<Text, TopicId> = Map(),
   character_by_key: Map<Text, CharacterId> = Map(),
 }
-  // The opening scene comes first, and it's the only passage that the player gets for nothing.
+  // The opening scene comes first and needs no topic, and a reply always needs one.
   claim @passages.size > 0
   claim every id, passage in @passages {
     (passage.origin is :opening_scene) == (id == opening_scene)
-      and passage.needs.is_empty() == (id == opening_scene)
+      and (passage.origin is :meeting(_) or passage.needs.is_empty() == (id == opening_scene))
   }
+  claim @has_meetings == any passage in @passages { passage.origin is :meeting(_) }
   claim every _, topic in @topic_by_key { topic < @topics.size }
 
   // Names with different keys are never the same topic.
@@ -73,8 +75,11 @@ pub type Script {
     every id in character.replies { id < @passages.size }
   }
   claim every id, passage in @passages {
-    if passage.origin is :reply(speaker) {
-      speaker.character < @characters.size and @characters[speaker.character].replies.has(id)
+    match passage.origin {
+      :opening_scene => true
+      :reply(speaker) =>
+        speaker.character < @characters.size and @characters[speaker.character].replies.has(id)
+      :meeting(speaker) => speaker.character < @characters.size
     }
   }
 
@@ -140,13 +145,13 @@ pub fn Script.character_called(edit self, name: Str) -> CharacterId {
   @characters.size - 1
 }
 
-pub fn Script.start_reply(edit self, take speaker: Speaker, take needs: List<TopicId>) {
-  require not needs.is_empty()
-  require speaker.character < @characters.size
+pub fn Script.start_passage(edit self, take origin: Origin, take needs: List<TopicId>) {
+  require origin.speaker() is some(speaker) and speaker.character < @characters.size
+  require origin is :meeting(_) or not needs.is_empty()
   require every need in needs { need < @topics.size }
   claim @keeps_names_of(old self)
   claim @passages
-    == old @passages + [Passage { origin: :reply(old speaker), needs: old needs, highlights: [] }]
+    == old @passages + [Passage { origin: old origin, needs: old needs, highlights: [] }]
 
   for at, need in needs {
     invariant every topic in needs[..at] { @topics[topic].needed_by.has(@passages.size) }
@@ -154,8 +159,9 @@ pub fn Script.start_reply(edit self, take speaker: Speaker, take needs: List<Top
     @topics[need].needed_by.push(@passages.size)
   }
 
-  @characters[speaker.character].replies.push(@passages.size)
-  @passages.push(Passage { origin: :reply(speaker), needs, highlights: [] })
+  if origin is :reply(asked) { @characters[asked.character].replies.push(@passages.size) }
+  if origin is :meeting(_) { @has_meetings = true }
+  @passages.push(Passage { origin, needs, highlights: [] })
 }
 
 pub spec fn Script.last_highlights(self) -> [Highlight] { @passages[@passages.size - 1].highlights }

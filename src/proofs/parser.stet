@@ -9,12 +9,12 @@ proof fn chars_add_up(text: [u8], middle: Int, end: Int) {
   if middle < end { chars_add_up(text, middle, end - 1) }
 }
 
-spec fn adds_reply(before: Script, after: Script, heading: Heading, line: Int) -> Bool {
+spec fn adds_passage(before: Script, after: Script, heading: Heading, line: Int) -> Bool {
   after.keeps_names_of(before)
     and after.passages.size == before.passages.size + 1
     and (every id, passage in before.passages { after.passages[id] == passage })
     and after.last_highlights().size == 0
-    and faithful.is_reply_for(after, after.passages[before.passages.size], heading, line)
+    and faithful.is_passage_for(after, after.passages[before.passages.size], heading, line)
 }
 
 spec fn adds_highlights(
@@ -41,11 +41,11 @@ spec fn adds_highlights(
 
 proof fn after_heading(all: [Line], index: Int, heading: Heading, before: Script, after: Script) {
   require 0 <= index < all.size and all[index] is :heading(it) and it == heading
-  require adds_reply(before, after, heading, index + 1)
-  require faithful.has_replies(all, index, before)
+  require adds_passage(before, after, heading, index + 1)
+  require faithful.has_passages(all, index, before)
   require faithful.invents_no_highlight(all, before),
     faithful.misses_no_highlight(all, index, before)
-  claim faithful.has_replies(all, index + 1, after)
+  claim faithful.has_passages(all, index + 1, after)
   claim faithful.invents_no_highlight(all, after)
   claim faithful.misses_no_highlight(all, index + 1, after)
 }
@@ -64,10 +64,10 @@ proof fn after_highlights(
   }
 
   require adds_highlights(before, after, pairs, text, index + 1)
-  require faithful.has_replies(all, index, before)
+  require faithful.has_passages(all, index, before)
   require faithful.invents_no_highlight(all, before),
     faithful.misses_no_highlight(all, index, before)
-  claim faithful.has_replies(all, index + 1, after)
+  claim faithful.has_passages(all, index + 1, after)
   claim faithful.invents_no_highlight(all, after)
   claim faithful.misses_no_highlight(all, index + 1, after)
 }
