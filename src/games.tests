@@ -1,5 +1,5 @@
-// Small games that are drawn from a seed, and a slow player that works from SPEC.md's words alone.
-// A game keeps track of what it writes on each line, so nothing here calls the program.
+// Small games that are drawn from a seed, and a slow player that works from the written rules
+// alone. A game keeps track of what it writes on each line, so nothing here calls the program.
 //
 // Games that Stet generates from a type seldom get past their first rounds, hence the seed.
 import random { Rng }
@@ -175,18 +175,50 @@ pub fn Game.name(self, topic: Word) -> Text { @names.get(topic) else panic("this
 
 pub fn Scene.teaches(self, topic: Word) -> Bool { @marks.any(mark => mark.topic == topic) }
 
-// Returns the round in which each topic is learned, by a player who can only hear these scenes.
-pub fn rounds_of(scenes: [Scene]) -> Map<Word, Int> {
-  var known = Map<Word, Int>()
-  for round in 0..topic_words.size {
-    heard = scenes.filter(scene => scene.needs.all(word => known.has(word)))
-    for mark in heard.flat_map(scene => scene.marks) {
-      if not known.has(mark.topic) { known[mark.topic] = round }
+pub fn Game.has_meetings(self) -> Bool { @scenes.any(scene => scene.is_meeting) }
+
+// Returns the character who has to be met before this scene.
+pub fn Game.asks(self, scene: Scene) -> Word? {
+  if @has_meetings() and not scene.is_meeting { scene.character } else { none }
+}
+
+// The round in which each topic is learned, each character met and each scene heard, in that order.
+pub data Player {
+  known: Map<Word, Int> = Map(),
+  met: Map<Word, Int> = Map(),
+  heard: Map<Scene, Int> = Map(),
+}
+
+pub fn Game.can_hear(self, scene: Scene, player: Player) -> Bool {
+  if @asks(scene) is some(character) and not player.met.has(character) { return false }
+  scene.needs.all(word => player.known.has(word))
+}
+
+// Plays as someone who can only hear these scenes.
+pub fn Game.play_only(self, scenes: [Scene]) -> Player {
+  var player = Player {}
+  for round in 0..=scenes.size {
+    due = scenes.filter(
+      scene => (scene.character is none) == (round == 0)
+        and not player.heard.has(scene)
+        and @can_hear(scene, player)
+    )
+    for scene in due {
+      player.heard[scene] = round
+      if scene.is_meeting and scene.character is some(who) and not player.met.has(who) {
+        player.met[who] = round
+      }
+
+      for mark in scene.marks {
+        if not player.known.has(mark.topic) { player.known[mark.topic] = round }
+      }
     }
   }
 
-  known
+  player
 }
+
+pub fn Game.play(self) -> Player { @play_only(@scenes) }
 
 // Every control character that isn't whitespace, and all that Unicode says to draw as nothing.
 pub fn invisible_chars() -> List<Char> {
@@ -205,10 +237,11 @@ test "the games reach the hard cases" {
   var deep = 0, wide = 0, cut_off = 0, mixed = 0
   for seed in 0..200 {
     game = Game(u64(seed))
-    known = rounds_of(game.scenes)
+    known = game.play().known
     if known.any((_, round) => round >= 3) { deep += 1 }
     for index, scene in game.scenes {
-      is_essential = rounds_of(game.scenes[..index] + game.scenes[index + 1..]).size < known.size
+      is_essential =
+        game.play_only(game.scenes[..index] + game.scenes[index + 1..]).known.size < known.size
       if is_essential and scene.needs.size >= 3 { wide += 1 }
       if scene.needs.any(need => known.has(need)) and scene.needs.any(need => not known.has(need)) {
         cut_off += 1
@@ -221,4 +254,33 @@ test "the games reach the hard cases" {
   }
 
   expect deep >= 10 and wide >= 10 and cut_off >= 10 and mixed >= 10
+}
+
+test "the games with meetings reach the hard cases" {
+  var deep = 0, delayed = 0, shut_out = 0, tied = 0
+  for seed in 0..200 {
+    game = Game(u64(seed), with_meetings: true)
+    player = game.play()
+    if player.met.any((_, round) => round >= 3) { deep += 1 }
+    for scene in game.scenes.filter(each => each.needs.all(word => player.known.has(word))) {
+      who = game.asks(scene) else continue
+      met = player.met.get(who) else {
+        shut_out += 1
+        continue
+      }
+
+      if scene.needs.all(word => player.known.get(word) is some(round) and round < met) {
+        delayed += 1
+      }
+    }
+
+    for who, met in player.met {
+      meetings = player.heard.count(
+        (scene, round) => scene.is_meeting and scene.character == who and round == met
+      )
+      if meetings > 1 { tied += 1 }
+    }
+  }
+
+  expect deep >= 10 and delayed >= 10 and shut_out >= 10 and tied >= 10
 }

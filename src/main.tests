@@ -1,6 +1,6 @@
 // These tests run the real main on a simulated machine.
 import server/scenarios { CommandResult, run_command, write_file }
-import ./games { Game, rounds_of }
+import ./games { Game }
 
 fn with_tool(scene: fn()) {
   scenarios.run(main, autostart: false, files: [("game.txt", "[a]\n> X: a\n")], scene)
@@ -168,7 +168,7 @@ test "a game gets its whole report, and fails just if it has a fault" (seed: u64
   parsed = parser.parse(game.text)
   var whole = ""
   print_report(parsed, rounds.play(parsed.script), line => whole.add("{line}\n"))
-  known = rounds_of(game.scenes)
+  known = game.play().known
   is_sound = game.complaints.is_empty()
     and game.scenes.all(scene => scene.needs.all(word => known.has(word)))
   with_tool(() => {

@@ -1,4 +1,4 @@
-import ./games { Game, Scene, Word, invisible_chars, rounds_of }
+import ./games { Game, Scene, Word, invisible_chars }
 import ./report
 
 // Returns each forgotten mention as its line and its topic's name.
@@ -108,8 +108,8 @@ fn is_in_answer(game: Game, scene: Scene, topic: Word) -> Bool {
 // Whether a player can hear this scene to its end without knowing the topic. In an unreachable
 // reply, they're given the needed topics that nobody can learn.
 fn can_miss(game: Game, scene: Scene, topic: Word) -> Bool {
-  known = rounds_of(game.scenes)
-  avoiding = rounds_of(game.scenes.filter(other => not is_in_answer(game, other, topic)))
+  known = game.play().known
+  avoiding = game.play_only(game.scenes.filter(other => not is_in_answer(game, other, topic))).known
   not game.scenes[0].teaches(topic)
     and not is_in_answer(game, scene, topic)
     and not scene.needs.has(topic)
@@ -118,7 +118,7 @@ fn can_miss(game: Game, scene: Scene, topic: Word) -> Bool {
 
 test "a mention is reported just if it can be read without its topic" (seed: u64) {
   game = Game(seed)
-  known = rounds_of(game.scenes)
+  known = game.play().known
   var expected = List<Text>()
   for scene in game.scenes {
     var mentioned = Set<Word>()

@@ -144,7 +144,7 @@ test "a game is read as it was written" (seed: u64) {
   names = parsed.script.topics.map(topic => topic.name)
   expect names == game.names.values()
   expect parsed.script.passages.size == game.scenes.size
-  expect parsed.script.has_meetings == game.scenes.any(scene => scene.is_meeting)
+  expect parsed.script.has_meetings == game.has_meetings()
   cast = Set.of(game.scenes.filter_map(scene => scene.character)).keys()
   for id, scene in game.scenes {
     passage = parsed.script.passages[id]

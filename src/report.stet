@@ -3,7 +3,7 @@ import ./hints
 import ./mentions { Mention }
 import ./parser { BrokenMark }
 import ./rounds { Progress }
-import ./script { Highlight, Passage, Script, topic_key }
+import ./script { CharacterId, Highlight, Passage, Script, topic_key }
 
 // Lists the topics in the order that they're learned.
 pub fn print_trails<E>(script: Script, progress: Progress, print: fn(Str) fails E) {
@@ -48,11 +48,22 @@ fn describe_highlight(script: Script, highlight: Highlight) -> Text {
 pub fn print_unreachable<E>(script: Script, progress: Progress, print: fn(Str) fails E) {
   first_highlights =
     hints.first_of_each_topic(script.passages.flat_map(passage => passage.highlights))
+  first_meetings = first_meeting_lines(script)
   print("UNREACHABLE REPLIES ({progress.unheard_count()})")
   for id, passage in script.passages {
     if progress.has_heard(id) { continue }
     speaker = passage.origin.speaker() else panic("the opening scene needs no topic")
     print("  line {speaker.line}: {describe_action(script, passage)}")
+    if script.must_meet(passage) is some(character) and not progress.has_met(character) {
+      reason = if first_meetings.get(character) is some(line) {
+        "has only unreachable meetings, first on line {line}"
+      } else {
+        "has no meeting"
+      }
+
+      print("    {speaker.name} {reason}")
+    }
+
     for need in passage.needs {
       if progress.knows(need) { continue }
       reason = if first_highlights.get(need) is some(first) {
@@ -64,6 +75,17 @@ pub fn print_unreachable<E>(script: Script, progress: Progress, print: fn(Str) f
       print("    {script.topics[need].name} {reason}")
     }
   }
+}
+
+fn first_meeting_lines(script: Script) -> Map<CharacterId, Int> {
+  var lines = Map<CharacterId, Int>()
+  for passage in script.passages {
+    if passage.origin is :meeting(speaker) and not lines.has(speaker.character) {
+      lines[speaker.character] = speaker.line
+    }
+  }
+
+  lines
 }
 
 pub fn print_broken_marks<E>(marks: [BrokenMark], print: fn(Str) fails E) {

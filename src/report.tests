@@ -1,4 +1,4 @@
-import ./games { Game, Mark, Scene, Word, rounds_of }
+import ./games { Game, Mark, Scene, Word }
 import ./parser
 
 fn trail_lines(game: Game) -> List<Text> {
@@ -10,7 +10,13 @@ fn trail_lines(game: Game) -> List<Text> {
 
 fn Game.action(self, scene: Scene) -> Text {
   if scene.character is none { return "Watch the opening scene" }
-  "Ask {scene.spelled} about {scene.needs.map(word => @name(word)).join(" + ")}"
+  topics = scene.needs.map(word => @name(word)).join(" + ")
+  if not scene.is_meeting { return "Ask {scene.spelled} about {topics}" }
+  if scene.needs.is_empty() {
+    "Meet {scene.spelled}"
+  } else {
+    "Meet {scene.spelled}, knowing {topics}"
+  }
 }
 
 fn Game.lesson(self, mark: Mark) -> Text {
@@ -37,7 +43,7 @@ fn follow(game: Game, step: Str, edit known: Set<Word>) {
 test "a new player can follow each printed trail to the letter" (seed: u64) {
   game = Game(seed)
   lines = trail_lines(game)
-  for word, round in rounds_of(game.scenes) {
+  for word, round in game.play().known {
     title = lines.find("  {game.name(word)} (round {round})") else panic("a topic has no trail")
     var known = Set<Word>()
     for index, line in lines[title + 1..] {
@@ -102,14 +108,25 @@ test "each trail takes the first source of each topic, and names only what it us
 }
 
 test "each unreachable reply is listed with all that it lacks" (seed: u64) {
-  game = Game(seed)
-  known = rounds_of(game.scenes)
+  game = Game(seed, with_meetings: each(false, true))
+  player = game.play()
   marks = game.scenes.flat_map(scene => scene.marks)
-  unreachable = game.scenes.filter(scene => scene.needs.any(word => not known.has(word)))
+  unreachable = game.scenes.filter(scene => not player.heard.has(scene))
   var expected: List<Text> = ["UNREACHABLE REPLIES ({unreachable.size})"]
   for scene in unreachable {
     expected.push("  line {scene.line}: {game.action(scene)}")
-    for word in scene.needs.filter(need => not known.has(need)) {
+    if game.asks(scene) is some(who) and not player.met.has(who) {
+      meeting = game.scenes.first_where(other => other.is_meeting and other.character == who)
+      expected.push(
+        if meeting is some(first) {
+          "    {scene.spelled} has only unreachable meetings, first on line {first.line}"
+        } else {
+          "    {scene.spelled} has no meeting"
+        }
+      )
+    }
+
+    for word in scene.needs.filter(need => not player.known.has(need)) {
       reason = if marks.first_where(mark => mark.topic == word) is some(first) {
         "only highlighted in unreachable replies, first on line {first.wording.line}"
       } else {

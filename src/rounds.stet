@@ -1,34 +1,46 @@
 // Plays a script in rounds. Round 0 is the opening scene, and in each later round the player hears
-// every reply whose topics were all learned in earlier ones.
+// every meeting and reply whose topics were all learned in earlier ones. If the script has
+// meetings, a reply's character has to have been met in an earlier one too.
 part proofs/rounds
 
-import ./script { Passage, PassageId, Script, TopicId, opening_scene }
+import ./script { CharacterId, Passage, PassageId, Script, TopicId, opening_scene }
 
-// Where and when a topic is first learned.
+// Where and when a topic is first learned, or a character first met.
 pub data Lesson { passage: PassageId, round: Int }
 
 pub data Progress {
-  lessons: List<Lesson?>,  // For each topic.
-  heard_in: List<Int?>,    // The round of each passage.
+  lessons: List<Lesson?>,   // For each topic.
+  meetings: List<Lesson?>,  // For each character.
+  heard_in: List<Int?>,     // The round of each passage.
 }
 
 pub fn Progress.knows(self, topic: TopicId) -> Bool { @lessons[topic] is not none }
+pub fn Progress.has_met(self, character: CharacterId) -> Bool { @meetings[character] is not none }
 pub fn Progress.has_heard(self, passage: PassageId) -> Bool { @heard_in[passage] is not none }
 
 pub fn Progress.unheard_count(self) -> Int { @heard_in.count(round => round is none) }
 
 pub spec fn fits(script: Script, progress: Progress) -> Bool {
-  progress.lessons.size == script.topics.size and progress.heard_in.size == script.passages.size
+  progress.lessons.size == script.topics.size
+    and progress.meetings.size == script.characters.size
+    and progress.heard_in.size == script.passages.size
 }
 
-pub spec fn is_ready(lessons: [Lesson?], passage: Passage, round: Int) -> Bool {
-  every need in passage.needs {
-    need < lessons.size and lessons[need] is some(lesson) and lesson.round < round
-  }
+pub spec fn came_before(lessons: [Lesson?], id: Size, round: Int) -> Bool {
+  id < lessons.size and lessons[id] is some(lesson) and lesson.round < round
 }
 
-// Each known topic is highlighted in a passage that was heard, and all that a heard passage needs
-// was learned in an earlier round. So replies can't unlock each other in a circle.
+pub spec fn is_ready(script: Script, progress: Progress, passage: Passage, round: Int) -> Bool {
+  (round > 0 or passage.origin is :opening_scene)
+    and (every need in passage.needs { came_before(progress.lessons, need, round) })
+    and if script.must_meet(passage) is some(character) {
+      came_before(progress.meetings, character, round)
+    }
+}
+
+// Each known topic is highlighted in a passage that was heard, and each character who's met has a
+// meeting that was. All that a heard passage needs came in an earlier round. So passages can't
+// unlock each other in a circle.
 pub spec fn is_earned(script: Script, progress: Progress) -> Bool {
   fits(script, progress)
     and (every topic, learned in progress.lessons {
@@ -38,18 +50,29 @@ pub spec fn is_earned(script: Script, progress: Progress) -> Bool {
           and progress.heard_in[lesson.passage] == lesson.round
       }
     })
+    and (every character, met in progress.meetings {
+      if met is some(lesson) {
+        lesson.passage < script.passages.size
+          and script.passages[lesson.passage].meets(character)
+          and progress.heard_in[lesson.passage] == lesson.round
+      }
+    })
     and every id, heard in progress.heard_in {
       if heard is some(round) {
-        round >= 0 and is_ready(progress.lessons, script.passages[id], round)
+        round >= 0 and is_ready(script, progress, script.passages[id], round)
       }
     }
 }
 
-// No passage could have been heard a round sooner, and its highlights are known once it's heard.
+// No passage could have been heard a round sooner. Once it's heard, its highlights are known, and
+// if it's a meeting, its character is met.
 pub spec fn is_prompt(script: Script, progress: Progress) -> Bool {
   fits(script, progress) and every id, heard in progress.heard_in {
     if heard is some(round) {
-      (round == 0 or not is_ready(progress.lessons, script.passages[id], round - 1))
+      (round == 0 or not is_ready(script, progress, script.passages[id], round - 1))
+        and (if script.passages[id].origin is :meeting(speaker) {
+          came_before(progress.meetings, speaker.character, round + 1)
+        })
         and every highlight in script.passages[id].highlights {
           progress.lessons[highlight.topic] is some(lesson) and lesson.round <= round
         }
@@ -57,11 +80,18 @@ pub spec fn is_prompt(script: Script, progress: Progress) -> Bool {
   }
 }
 
+// The player ends up with all that the passage needs.
+pub spec fn is_open(script: Script, progress: Progress, passage: Passage) -> Bool {
+  (every need in passage.needs { progress.lessons.get(need) is some(some(_)) })
+    and if script.must_meet(passage) is some(character) {
+      progress.meetings.get(character) is some(some(_))
+    }
+}
+
 // The rounds didn't stop while there was anything left to ask.
 pub spec fn is_finished(script: Script, progress: Progress) -> Bool {
   fits(script, progress) and every id, passage in script.passages {
-    (progress.heard_in[id] is not none)
-      == every need in passage.needs { progress.lessons[need] is not none }
+    (progress.heard_in[id] is not none) == is_open(script, progress, passage)
   }
 }
 
@@ -73,6 +103,20 @@ pub fn play(script: Script) -> Progress {
   // The player starts with the opening scene, and with nothing else.
   claim every id in 0..script.passages.size { (result.heard_in[id] == 0) == (id == opening_scene) }
 
+  // If the script has any meeting, nobody answers before one of their own was heard.
+  claim if any passage in script.passages { passage.origin is :meeting(_) } {
+    every id, passage in script.passages {
+      if passage.origin is :reply(asked) and result.heard_in[id] is some(round) {
+        any other_id, other in script.passages {
+          other.origin is :meeting(met)
+            and met.character == asked.character
+            and result.heard_in[other_id] is some(earlier)
+            and earlier < round
+        }
+      }
+    }
+  }
+
   play_without(script, Set())
 }
 
@@ -80,17 +124,16 @@ pub fn play(script: Script) -> Progress {
 pub fn play_without(script: Script, skipped: Set<PassageId>) -> Progress {
   claim is_earned(script, result) and is_prompt(script, result)
   claim every id, passage in script.passages {
-    result.has_heard(id)
-      == (not skipped.has(id) and every need in passage.needs { result.knows(need) })
+    result.has_heard(id) == (not skipped.has(id) and is_open(script, result, passage))
   }
 
   var progress = Progress {
     lessons: List.filled(script.topics.size, none),
+    meetings: List.filled(script.characters.size, none),
     heard_in: List.filled(script.passages.size, none),
   }
 
-  // After round 0, only the replies that need a newly learned topic are worth trying.
-  var candidates = List<PassageId>.filled_by(script.passages.size, id => id), round = 0
+  var candidates: List<PassageId> = [opening_scene], round = 0
   while not candidates.is_empty() {
     // The earlier rounds missed nothing, and all that is now due is among the candidates.
     invariant starts_round(script, skipped, progress, candidates, round)
@@ -102,7 +145,7 @@ pub fn play_without(script: Script, skipped: Set<PassageId>) -> Progress {
   progress
 }
 
-// Returns the next round's candidates in the script's order, so that the first reply wins a tie.
+// Returns the next round's candidates in the script's order, so that the first passage wins a tie.
 fn play_round(
   script: Script,
   skipped: Set<PassageId>,
@@ -122,6 +165,10 @@ fn play_round(
     hear_if_due(script, skipped, edit progress, Lesson { passage: id, round }, edit next)
   }
 
+  // A meeting that needs no topic is due in round 1. From then on, only the passages that need a
+  // newly learned topic or a newly met character are worth trying.
+  if round == 0 { return List.filled_by(script.passages.size, id => id) }
+
   // Without this, the proof takes a long search.
   prove every id in 0..script.passages.size {
     if is_due(script, skipped, progress, id, round + 1) { next.has(id) }
@@ -132,8 +179,14 @@ fn play_round(
   next.keys().sorted()
 }
 
-fn Progress.can_ask(self, passage: Passage, round: Int) -> Bool {
-  passage.needs.all(need => @lessons[need] is some(lesson) and lesson.round < round)
+fn Progress.can_hear(self, script: Script, passage: Passage, round: Int) -> Bool {
+  if round == 0 { return passage.origin is :opening_scene }
+  if not passage.needs.all(need => @lessons[need] is some(lesson) and lesson.round < round) {
+    return false
+  }
+
+  character = script.must_meet(passage) else return true
+  @meetings[character] is some(meeting) and meeting.round < round
 }
 
 fn hear_if_due(
@@ -153,10 +206,18 @@ fn hear_if_due(
   }
 
   passage = script.passages[lesson.passage]
-  if progress.has_heard(lesson.passage) or not progress.can_ask(passage, lesson.round) { return }
+  if progress.has_heard(lesson.passage) or not progress.can_hear(script, passage, lesson.round) {
+    return
+  }
+
   if skipped.has(lesson.passage) { return }
 
   progress.heard_in[lesson.passage] = lesson.round
+  if passage.origin is :meeting(speaker) and not progress.has_met(speaker.character) {
+    progress.meetings[speaker.character] = lesson
+    next.extend(script.characters[speaker.character].replies)
+  }
+
   for at, highlight in passage.highlights {
     invariant only_adds(old progress.lessons, progress.lessons, lesson)
     invariant every topic, learned in progress.lessons {
@@ -164,7 +225,7 @@ fn hear_if_due(
     }
 
     invariant every done in passage.highlights[..at] { progress.knows(done.topic) }
-    invariant has_queued(script, progress.lessons, next, lesson.round)
+    invariant has_queued(script, progress, next, lesson.round)
 
     if progress.knows(highlight.topic) { continue }
     progress.lessons[highlight.topic] = lesson

@@ -188,6 +188,16 @@ pub fn Passage.teaches(self, topic: TopicId) -> Bool {
   @highlights.any(highlight => highlight.topic == topic)
 }
 
+pub fn Passage.meets(self, character: CharacterId) -> Bool {
+  @origin is :meeting(speaker) and speaker.character == character
+}
+
+// Returns the character who has to be met before this passage can be heard. In a script with no
+// meeting, everyone can be asked from the start.
+pub fn Script.must_meet(self, passage: Passage) -> CharacterId? {
+  if @has_meetings and passage.origin is :reply(speaker) { speaker.character } else { none }
+}
+
 test "a topic's case, spacing and Unicode form don't matter" {
   var script = Script()
   topic = script.topic_named(" Doña  Rosa ")

@@ -13,7 +13,7 @@ spec fn is_due(
     and 0 <= id < script.passages.size
     and progress.heard_in[id] is none
     and not skipped.has(id)
-    and is_ready(progress.lessons, script.passages[id], round)
+    and is_ready(script, progress, script.passages[id], round)
 }
 
 spec fn is_settled_before(
@@ -58,17 +58,23 @@ spec fn starts_round(
 ) -> Bool {
   is_settled_before(script, skipped, progress, round)
     and all_learned_before(progress.lessons, round)
+    and all_learned_before(progress.meetings, round)
     and covers_round(script, skipped, progress, candidates, round)
     and every id in candidates { id < script.passages.size }
 }
 
-// `next` has every reply that needs a topic from this round.
-spec fn has_queued(script: Script, lessons: [Lesson?], next: Set<PassageId>, round: Int) -> Bool {
-  lessons.size == script.topics.size
+// `next` has every passage that needs a topic or a character from this round.
+spec fn has_queued(script: Script, progress: Progress, next: Set<PassageId>, round: Int) -> Bool {
+  fits(script, progress)
     and (every id in next { id < script.passages.size })
-    and every topic, learned in lessons {
+    and (every topic, learned in progress.lessons {
       if learned is some(lesson) and lesson.round == round {
         every id in script.topics[topic].needed_by { next.has(id) }
+      }
+    })
+    and every character, met in progress.meetings {
+      if met is some(lesson) and lesson.round == round {
+        every id in script.characters[character].replies { next.has(id) }
       }
     }
 }
@@ -82,7 +88,8 @@ spec fn is_in_round(
 ) -> Bool {
   is_settled_before(script, skipped, progress, round)
     and all_learned_before(progress.lessons, round + 1)
-    and has_queued(script, progress.lessons, next, round)
+    and all_learned_before(progress.meetings, round + 1)
+    and has_queued(script, progress, next, round)
 }
 
 spec fn only_adds(before: [Lesson?], after: [Lesson?], lesson: Lesson) -> Bool {
@@ -91,7 +98,7 @@ spec fn only_adds(before: [Lesson?], after: [Lesson?], lesson: Lesson) -> Bool {
   }
 }
 
-// A passage that only now becomes due needs a topic from this round.
+// A passage that only now becomes due needs a topic or a character from this round.
 proof fn newly_due_is_queued(
   script: Script,
   skipped: Set<PassageId>,
@@ -100,7 +107,7 @@ proof fn newly_due_is_queued(
   id: Int,
   round: Int,
 ) {
-  require has_queued(script, progress.lessons, next, round)
+  require round > 0, has_queued(script, progress, next, round)
   require is_due(script, skipped, progress, id, round + 1)
   require not is_due(script, skipped, progress, id, round)
   claim next.has(id)
