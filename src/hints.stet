@@ -1,9 +1,9 @@
 // Works out all that a printed trail says: which passages to hear, and what to pick up in each.
 import ./rounds { Lesson, Progress }
-import ./script { Highlight, PassageId, Script, TopicId }
+import ./script { Highlight, PassageId, Script, TopicId, opening_scene }
 import ./trails
 
-// A step names only the topics that its trail has a use for.
+// A step names only the topics that its trail has a use for, which may be none.
 pub data Step { passage: PassageId, learned: List<Highlight> }
 
 pub spec fn Step.names(self, topic: TopicId) -> Bool {
@@ -17,8 +17,11 @@ pub spec fn can_be_followed(script: Script, steps: [Step], goal: TopicId) -> Boo
       and (every highlight in step.learned {
         script.passages[step.passage].highlights.has(highlight)
       })
-      and every need in script.passages[step.passage].needs {
+      and (every need in script.passages[step.passage].needs {
         any earlier in 0..at { steps[earlier].names(need) }
+      })
+      and if script.must_meet(script.passages[step.passage]) is some(character) {
+        any earlier in 0..at { script.passages[steps[earlier].passage].meets(character) }
       }
   }
 }
@@ -83,25 +86,23 @@ pub fn steps_to(
   goal: TopicId,
 ) -> List<Step> {
   proved require rounds.is_earned(script, progress), are_sources(script, progress, sources)
+  proved require progress.heard_in[opening_scene] == 0
   proved require sources.has(goal)
   proved require every topic in 0..script.topics.size {
     sources.has(topic) == progress.knows(topic)
   }
 
   claim can_be_followed(script, result, goal)
+  claim result.first()?.passage == opening_scene
   claim never panics
 
   trail = trails.trail_to(script, progress, goal) else panic("the goal is known")
   useful = useful_topics(script, trail, goal)
   learned = by_passage(script, progress, sources, useful)
-  prove every step in trail { learned.has(step.passage) }
-  trail.map(step => Step {
-    passage: step.passage,
-    learned: learned.get(step.passage) else panic("each step teaches something useful"),
-  })
+  trail.map(step => Step { passage: step.passage, learned: learned.get(step.passage) else [] })
 }
 
-// Returns the topics that the trail asks about, in that order, and then the goal.
+// Returns the topics that the trail's steps need, in that order, and then the goal.
 fn useful_topics(script: Script, trail: [Lesson], goal: TopicId) -> List<TopicId> {
   proved require every step in trail { step.passage < script.passages.size }
   claim result.has(goal)

@@ -5,6 +5,7 @@ import ./mentions
 import ./parser { Parsed }
 import ./report
 import ./rounds { Progress }
+import ./script { opening_scene }
 
 // Reads an adventure game's dialogue, and works out which conversations can ever be reached.
 //
@@ -21,6 +22,7 @@ fn print_report<E>(parsed: Parsed, progress: Progress, print: fn(Str) fails E) {
   proved require rounds.is_earned(parsed.script, progress)
   proved require rounds.is_prompt(parsed.script, progress)
   proved require rounds.is_finished(parsed.script, progress)
+  proved require progress.heard_in[opening_scene] == 0
 
   report.print_trails(parsed.script, progress, print)
   print("")

@@ -3,21 +3,22 @@ import ./hints
 import ./mentions { Mention }
 import ./parser { BrokenMark }
 import ./rounds { Progress }
-import ./script { CharacterId, Highlight, Passage, Script, topic_key }
+import ./script { CharacterId, Highlight, Passage, Script, opening_scene, topic_key }
 
 // Lists the topics in the order that they're learned.
 pub fn print_trails<E>(script: Script, progress: Progress, print: fn(Str) fails E) {
-  proved require rounds.is_earned(script, progress)
+  proved require rounds.is_earned(script, progress), progress.heard_in[opening_scene] == 0
 
   sources = hints.first_sources(script, progress)
   print("HINT TRAILS ({sources.size})")
   for topic, _ in sources {
-    lesson = progress.lessons[topic] else panic("a topic with a source is known")
-    print("  {script.topics[topic].name} (round {lesson.round})")
+    first = progress.lessons[topic] else panic("a topic with a source is known")
+    print("  {script.topics[topic].name} (round {first.round})")
     for index, step in hints.steps_to(script, progress, sources, topic) {
       action = describe_action(script, script.passages[step.passage])
       learned = step.learned.map(highlight => describe_highlight(script, highlight))
-      print("    {index + 1}. {action}: learn {learned.join(", ")}")
+      lesson = if learned.is_empty() { "" } else { ": learn {learned.join(", ")}" }
+      print("    {index + 1}. {action}{lesson}")
     }
   }
 }

@@ -1,4 +1,4 @@
-import ./games { Game, Mark, Scene, Word }
+import ./games { Game, Mark, Player, Scene, Word }
 import ./parser
 
 fn trail_lines(game: Game) -> List<Text> {
@@ -25,83 +25,89 @@ fn Game.lesson(self, mark: Mark) -> Text {
 }
 
 // Plays one printed step, such as `Ask Pincoya about faro + papa: learn bote ("viejo", line 9)`.
-// The player learns only what the step names, and has to find it in that reply, as worded, on that
+// The player learns only what the step names, and has to find it in that scene, as worded, on that
 // line.
-fn follow(game: Game, step: Str, edit known: Set<Word>) {
-  (action, some(learned)) = step.cut_text(": learn ") else panic("a step teaches something")
-  lessons = learned.replace("), ", ")\n").lines().map(lesson => "{lesson}")
+fn follow(game: Game, step: Str, edit player: Player) {
+  (action, learned) = step.cut_text(": learn ")
+  lessons = (learned else "").replace("), ", ")\n").lines().map(lesson => "{lesson}")
   scene = game.scenes.first_where(
     each => game.action(each) == action
       and lessons.all(lesson => each.marks.any(mark => game.lesson(mark) == lesson))
-  ) else panic("no reply fits the step")
-  expect scene.needs.all(word => known.has(word))
+  ) else panic("no scene fits the step")
+  expect game.can_hear(scene, player)
+  if scene.is_meeting and scene.character is some(who) { player.met[who] = 0 }
   for mark in scene.marks {
-    if lessons.has(game.lesson(mark)) { known.add(mark.topic) }
+    if lessons.has(game.lesson(mark)) { player.known[mark.topic] = 0 }
   }
+}
+
+// Follows the trail under this title, which has to reach its goal at its last step and no sooner.
+fn follow_trail(game: Game, lines: [Text], title: Str, is_done: fn(Player) -> Bool) {
+  start = lines.find_where(line => line == title) else panic("a trail is missing")
+  var player = Player {}
+  for index, line in lines[start + 1..] {
+    if not line.starts_with("    ") { break }
+    expect not is_done(player)
+    step = line.strip_prefix("    {index + 1}. ") else panic("the steps are misnumbered")
+    follow(game, step, edit player)
+  }
+
+  expect is_done(player)
 }
 
 test "a new player can follow each printed trail to the letter" (seed: u64) {
-  game = Game(seed)
+  game = Game(seed, with_meetings: each(false, true))
   lines = trail_lines(game)
   for word, round in game.play().known {
-    title = lines.find("  {game.name(word)} (round {round})") else panic("a topic has no trail")
-    var known = Set<Word>()
-    for index, line in lines[title + 1..] {
-      if not line.starts_with("    ") { break }
-      expect not known.has(word)
-      step = line.strip_prefix("    {index + 1}. ") else panic("the steps are misnumbered")
-      follow(game, step, edit known)
-    }
-
-    expect known.has(word)
+    title = "  {game.name(word)} (round {round})"
+    follow_trail(game, lines, title, player => player.known.has(word))
   }
 }
 
-// A topic's first highlight in the first reply that teaches it in its earliest round.
-data Source { round: Int, scene: Scene, mark: Mark }
-
-// Returns them in the order that they're learned.
-fn sources_of(game: Game) -> Map<Word, Source> {
-  var sources = Map<Word, Source>()
-  for round in 0..Word.all.size {
-    heard = game.scenes.filter(scene => scene.needs.all(word => sources.has(word)))
-    for scene in heard {
-      for mark in scene.marks {
-        if not sources.has(mark.topic) { sources[mark.topic] = Source { round, scene, mark } }
-      }
-    }
-  }
-
-  sources
+// The player hears the scenes by round and then by line, so the first to fit is the earliest.
+fn Player.source(self, topic: Word) -> Scene {
+  @heard.keys().first_where(scene => scene.teaches(topic)) else panic("the topic is known")
 }
 
-fn expected_steps(game: Game, sources: Map<Word, Source>, goal: Word) -> List<Text> {
-  var used: List<Source> = []
-  for source in sources.values().reversed() {
-    topic = source.mark.topic
-    if topic == goal or used.any(later => later.scene.needs.has(topic)) { used.insert(0, source) }
+fn Player.meeting(self, who: Word) -> Scene {
+  @heard.keys().first_where(scene => scene.is_meeting and scene.character == who)
+    else panic("the character is met")
+}
+
+// The trail ends with the `last` scene, and uses the `goals` as well as what its own steps need.
+fn expected_steps(game: Game, player: Player, last: Scene, goals: [Word]) -> List<Text> {
+  var scenes: List<Scene> = []
+  for scene in player.heard.keys().reversed() {
+    is_needed = scenes.any(
+      later => later.needs.any(word => player.source(word) == scene)
+        or (game.asks(later) is some(who) and player.meeting(who) == scene)
+    )
+    if scene == last or is_needed or scene.character is none { scenes.insert(0, scene) }
   }
 
-  scenes = Set.of(used.map(source => source.scene)).keys()
-  asked = Set.of(scenes.flat_map(scene => scene.needs) + [goal]).keys()
+  used = Set.of(scenes.flat_map(scene => scene.needs) + goals).keys()
   var steps = List<Text>()
   for index, scene in scenes {
-    taught =
-      asked.flat_map(word => used.filter(each => each.mark.topic == word and each.scene == scene))
-    lessons = taught.map(source => game.lesson(source.mark))
-    steps.push("    {index + 1}. {game.action(scene)}: learn {lessons.join(", ")}")
+    var step = "    {index + 1}. {game.action(scene)}"
+    for at, word in used.filter(each => player.source(each) == scene) {
+      mark = scene.marks.first_where(each => each.topic == word) else panic("it teaches this")
+      step.add(if at == 0 { ": learn " } else { ", " })
+      step.add(game.lesson(mark))
+    }
+
+    steps.push(step)
   }
 
   steps
 }
 
 test "each trail takes the first source of each topic, and names only what it uses" (seed: u64) {
-  game = Game(seed)
-  sources = sources_of(game)
-  var expected: List<Text> = ["HINT TRAILS ({sources.size})"]
-  for word, source in sources {
-    expected.push("  {game.name(word)} (round {source.round})")
-    expected += expected_steps(game, sources, word)
+  game = Game(seed, with_meetings: each(false, true))
+  player = game.play()
+  var expected: List<Text> = ["HINT TRAILS ({player.known.size})"]
+  for word, round in player.known {
+    expected.push("  {game.name(word)} (round {round})")
+    expected += expected_steps(game, player, player.source(word), [word])
   }
 
   expect trail_lines(game) == expected

@@ -1,28 +1,43 @@
 // Finds the passages that a player has to hear, in order, to learn a topic.
 import ./rounds { Lesson, Progress }
-import ./script { PassageId, Script, TopicId, opening_scene }
+import ./script { Passage, PassageId, Script, TopicId, opening_scene }
 
-// Whether the earlier steps teach all that each step needs.
+// Every trail begins here, even if it has no use for the opening scene's topics.
+const start = Lesson { passage: opening_scene, round: 0 }
+
+// Whether the earlier steps teach all that each step needs, and meet the character that it asks.
 pub spec fn works(script: Script, trail: [Lesson]) -> Bool {
   (every step in trail { step.passage < script.passages.size }) and every at, step in trail {
-    every need in script.passages[step.passage].needs {
+    (every need in script.passages[step.passage].needs {
       any earlier in 0..at { script.passages[trail[earlier].passage].teaches(need) }
-    }
+    })
+      and if script.must_meet(script.passages[step.passage]) is some(character) {
+        any earlier in 0..at { script.passages[trail[earlier].passage].meets(character) }
+      }
   }
 }
 
-// Some step of the trail needs a topic that's first learned in this one.
+// Some step of the trail needs a topic that's first learned in this one, or asks a character who's
+// first met in it.
 pub spec fn is_needed(script: Script, progress: Progress, step: Lesson, trail: [Lesson]) -> Bool {
   any later in trail {
-    later.passage < script.passages.size and any need in script.passages[later.passage].needs {
-      need < progress.lessons.size and progress.lessons[need] == step
-    }
+    later.passage < script.passages.size
+      and rests_on(script, progress, script.passages[later.passage], step)
   }
+}
+
+pub spec fn rests_on(script: Script, progress: Progress, passage: Passage, step: Lesson) -> Bool {
+  (any need in passage.needs {
+    need < progress.lessons.size and progress.lessons[need] == step
+  })
+    or (script.must_meet(passage) is some(character)
+      and character < progress.meetings.size
+      and progress.meetings[character] == step)
 }
 
 // Returns none if the topic can never be learned.
 pub fn trail_to(script: Script, progress: Progress, topic: TopicId) -> List<Lesson>? {
-  proved require rounds.is_earned(script, progress)
+  proved require rounds.is_earned(script, progress), progress.heard_in[opening_scene] == 0
   require topic < script.topics.size
   claim (result is not none) == progress.knows(topic)
   claim if result is some(trail) {
@@ -41,20 +56,26 @@ pub fn trail_to(script: Script, progress: Progress, topic: TopicId) -> List<Less
     }
   }
 
-  // No step is a detour.
+  // Each character that's asked comes from the step where they're first met.
+  claim if result is some(trail) {
+    every at, step in trail {
+      if script.must_meet(script.passages[step.passage]) is some(character) {
+        any earlier in 0..at { progress.meetings[character] == trail[earlier] }
+      }
+    }
+  }
+
+  // No step after the opening scene is a detour.
   claim if result is some(trail) {
     every step in trail {
-      progress.lessons[topic] == step or is_needed(script, progress, step, trail)
+      step == start or progress.lessons[topic] == step or is_needed(script, progress, step, trail)
     }
   }
 
   goal = try progress.lessons[topic]
-  trail = leading_to(script, progress, goal).sorted_by(lesson => (lesson.round, lesson.passage))
-
-  // Nothing comes before the first step, so it can't need anything.
-  prove works(script, trail)
-  prove script.passages[trail[0].passage].needs.first() is none
-  trail
+  var steps = leading_to(script, progress, goal)
+  steps.push_unique(start)
+  steps.sorted_by(lesson => (lesson.round, lesson.passage))
 }
 
 // Returns the goal and every lesson that it rests on, each once.
@@ -74,17 +95,24 @@ fn leading_to(script: Script, progress: Progress, goal: Lesson) -> List<Lesson> 
     invariant every step in found { step == goal or is_needed(script, progress, step, found) }
     invariant every at in 0..done { is_supported(script, progress, found[at], found) }
 
-    needs = script.passages[found[done].passage].needs
-    for at, need in needs {
+    passage = script.passages[found[done].passage]
+    for at, need in passage.needs {
       invariant every step in found {
         was_heard(progress, step) and (step == goal or step.round < goal.round)
       }
 
       invariant every step in found { step == goal or is_needed(script, progress, step, found) }
-      invariant every met in needs[..at] { progress.lessons[met] is some(step) and found.has(step) }
+      invariant every met in passage.needs[..at] {
+        progress.lessons[met] is some(step) and found.has(step)
+      }
 
       lesson = progress.lessons[need] else panic("a heard passage's needs are known")
       if seen.add(lesson) { found.push(lesson) }
+    }
+
+    if script.must_meet(passage) is some(character) {
+      meeting = progress.meetings[character] else panic("a heard reply's character was met")
+      if seen.add(meeting) { found.push(meeting) }
     }
 
     done += 1
@@ -100,7 +128,10 @@ spec fn was_heard(progress: Progress, step: Lesson) -> Bool {
 spec fn is_supported(script: Script, progress: Progress, step: Lesson, steps: [Lesson]) -> Bool {
   rounds.fits(script, progress)
     and step.passage < script.passages.size
-    and every need in script.passages[step.passage].needs {
+    and (every need in script.passages[step.passage].needs {
       progress.lessons[need] is some(lesson) and steps.has(lesson)
+    })
+    and if script.must_meet(script.passages[step.passage]) is some(character) {
+      progress.meetings[character] is some(meeting) and steps.has(meeting)
     }
 }
