@@ -1,7 +1,7 @@
 // Works out all that a printed trail says: which passages to hear, and what to pick up in each.
 import ./rounds { Lesson, Progress }
-import ./script { Highlight, PassageId, Script, TopicId, opening_scene }
-import ./trails
+import ./script { CharacterId, Highlight, PassageId, Script, TopicId, opening_scene }
+import ./trails { Goal }
 
 // A step names only the topics that its trail has a use for, which may be none.
 pub data Step { passage: PassageId, learned: List<Highlight> }
@@ -10,9 +10,17 @@ pub spec fn Step.names(self, topic: TopicId) -> Bool {
   any highlight in @learned { highlight.topic == topic }
 }
 
+pub spec fn Step.reaches(self, script: Script, goal: Goal) -> Bool {
+  match goal {
+    :learn(topic) => @names(topic)
+    :meet(character) =>
+      @passage < script.passages.size and script.passages[@passage].meets(character)
+  }
+}
+
 // A player who picks up only what the steps name can take each step, and ends up with the goal.
-pub spec fn can_be_followed(script: Script, steps: [Step], goal: TopicId) -> Bool {
-  steps.last() is some(last) and last.names(goal) and every at, step in steps {
+pub spec fn can_be_followed(script: Script, steps: [Step], goal: Goal) -> Bool {
+  steps.last() is some(last) and last.reaches(script, goal) and every at, step in steps {
     step.passage < script.passages.size
       and (every highlight in step.learned {
         script.passages[step.passage].highlights.has(highlight)
@@ -79,15 +87,33 @@ pub fn first_of_each_topic(highlights: [Highlight]) -> Map<TopicId, Highlight> {
   first
 }
 
+// Returns the characters who can be met, by the round and then the line of their earliest meeting.
+pub fn in_meeting_order(progress: Progress) -> List<(CharacterId, Lesson)> {
+  claim every (character, first) in result {
+    character < progress.meetings.size and progress.meetings[character] == first
+  }
+
+  claim every character, meeting in progress.meetings {
+    if meeting is some(first) { result.has((character, first)) }
+  }
+
+  var met = List<(CharacterId, Lesson)>()
+  for character, meeting in progress.meetings {
+    if meeting is some(first) { met.push((character, first)) }
+  }
+
+  met.sorted_by(((_, first)) => (first.round, first.passage))
+}
+
 pub fn steps_to(
   script: Script,
   progress: Progress,
   sources: Map<TopicId, Highlight>,
-  goal: TopicId,
+  goal: Goal,
 ) -> List<Step> {
   proved require rounds.is_earned(script, progress), are_sources(script, progress, sources)
   proved require progress.heard_in[opening_scene] == 0
-  proved require sources.has(goal)
+  proved require goal.is_in(script), goal.first_reached(progress) is not none
   proved require every topic in 0..script.topics.size {
     sources.has(topic) == progress.knows(topic)
   }
@@ -96,27 +122,27 @@ pub fn steps_to(
   claim result.first()?.passage == opening_scene
   claim never panics
 
-  trail = trails.trail_to(script, progress, goal) else panic("the goal is known")
+  trail = trails.trail_to(script, progress, goal) else panic("the goal can be reached")
   useful = useful_topics(script, trail, goal)
   learned = by_passage(script, progress, sources, useful)
   trail.map(step => Step { passage: step.passage, learned: learned.get(step.passage) else [] })
 }
 
-// Returns the topics that the trail's steps need, in that order, and then the goal.
-fn useful_topics(script: Script, trail: [Lesson], goal: TopicId) -> List<TopicId> {
+// Returns the topics that the trail's steps need, in that order, and then the goal's.
+fn useful_topics(script: Script, trail: [Lesson], goal: Goal) -> List<TopicId> {
   proved require every step in trail { step.passage < script.passages.size }
-  claim result.has(goal)
+  claim if goal is :learn(topic) { result.has(topic) }
   claim every step in trail {
     every need in script.passages[step.passage].needs { result.has(need) }
   }
 
   claim every topic in result {
-    topic == goal or any step in trail { script.passages[step.passage].needs.has(topic) }
+    goal == :learn(topic) or any step in trail { script.passages[step.passage].needs.has(topic) }
   }
 
   var useful = Set<TopicId>()
   for step in trail { useful.extend(script.passages[step.passage].needs) }
-  useful.add(goal)
+  if goal is :learn(topic) { useful.add(topic) }
   useful.keys()
 }
 

@@ -9,8 +9,9 @@ import ./script { opening_scene }
 
 // Reads an adventure game's dialogue, and works out which conversations can ever be reached.
 //
-// A script starts with its opening scene. `> Character: topic + topic` starts a reply, and
-// `[topic]` or `[wording|topic]` teaches a topic.
+// A script starts with its opening scene. `> Character: topic + topic` starts a reply,
+// `>> Character` or `>> Character: topic + topic` starts a meeting, and `[topic]` or
+// `[wording|topic]` teaches a topic.
 data Options {
   script: cli.FileOrDash,  // the dialogue, or - for standard input
 }
@@ -26,6 +27,11 @@ fn print_report<E>(parsed: Parsed, progress: Progress, print: fn(Str) fails E) {
 
   report.print_trails(parsed.script, progress, print)
   print("")
+  if parsed.script.has_meetings {
+    report.print_meeting_trails(parsed.script, progress, print)
+    print("")
+  }
+
   report.print_unreachable(parsed.script, progress, print)
   print("")
   report.print_broken_marks(parsed.broken_marks, print)

@@ -96,6 +96,191 @@ test "the example gets the report that README.md shows" with scenarios {
   })
 }
 
+// Gives the script as a file, and then on standard input.
+fn expect_report(script: Str, exit_code: Int, stdout: Str) {
+  with_tool(() => {
+    write_file("guion.txt", script)
+    expect run_command("guion.txt") == CommandResult { exit_code, stdout }
+    expect run_command("-", input: script) == CommandResult { exit_code, stdout }
+  })
+}
+
+test "a report with meetings" with scenarios {
+  input = """
+    La lancha te deja bajo el [faro].
+    >> Doña Rosa
+    Buenas. Cuidado con la [niebla].
+    > Doña Rosa: faro
+    Lo cuidaba el de la [cueva].
+    >> La Pincoya: cueva
+    Te esperaba.
+    > La Pincoya: niebla
+    Ahí viene el [Caleuche].
+    """
+  expected = """
+    HINT TRAILS (4)
+      faro (round 0)
+        1. Watch the opening scene: learn faro (line 1)
+      niebla (round 1)
+        1. Watch the opening scene
+        2. Meet Doña Rosa: learn niebla (line 3)
+      cueva (round 2)
+        1. Watch the opening scene: learn faro (line 1)
+        2. Meet Doña Rosa
+        3. Ask Doña Rosa about faro: learn cueva (line 5)
+      Caleuche (round 4)
+        1. Watch the opening scene: learn faro (line 1)
+        2. Meet Doña Rosa: learn niebla (line 3)
+        3. Ask Doña Rosa about faro: learn cueva (line 5)
+        4. Meet La Pincoya, knowing cueva
+        5. Ask La Pincoya about niebla: learn Caleuche (line 9)
+
+    MEETING TRAILS (2)
+      Doña Rosa (round 1)
+        1. Watch the opening scene
+        2. Meet Doña Rosa
+      La Pincoya (round 3)
+        1. Watch the opening scene: learn faro (line 1)
+        2. Meet Doña Rosa
+        3. Ask Doña Rosa about faro: learn cueva (line 5)
+        4. Meet La Pincoya, knowing cueva
+
+    UNREACHABLE REPLIES (0)
+
+    BROKEN HIGHLIGHTS (0)
+
+    PROBABLY FORGOTTEN HIGHLIGHTS (0)
+
+    """
+  expect_report(input, 0, expected)
+}
+
+test "a character's earliest meeting is the one in their trail" with scenarios {
+  input = """
+    Hay un [faro] y un [bote].
+    > DON LUCHO: faro
+    Toma la [llave].
+    >> Don Lucho: llave
+    Volviste. Toma [esto|mapa].
+    >> don lucho: bote + faro
+    >> Don Lucho: faro
+    """
+  expected = """
+    HINT TRAILS (4)
+      faro (round 0)
+        1. Watch the opening scene: learn faro (line 1)
+      bote (round 0)
+        1. Watch the opening scene: learn bote (line 1)
+      llave (round 2)
+        1. Watch the opening scene: learn bote (line 1), faro (line 1)
+        2. Meet don lucho, knowing bote + faro
+        3. Ask DON LUCHO about faro: learn llave (line 3)
+      mapa (round 3)
+        1. Watch the opening scene: learn bote (line 1), faro (line 1)
+        2. Meet don lucho, knowing bote + faro
+        3. Ask DON LUCHO about faro: learn llave (line 3)
+        4. Meet Don Lucho, knowing llave: learn mapa ("esto", line 5)
+
+    MEETING TRAILS (1)
+      don lucho (round 1)
+        1. Watch the opening scene: learn bote (line 1), faro (line 1)
+        2. Meet don lucho, knowing bote + faro
+
+    UNREACHABLE REPLIES (0)
+
+    BROKEN HIGHLIGHTS (0)
+
+    PROBABLY FORGOTTEN HIGHLIGHTS (0)
+
+    """
+  expect_report(input, 0, expected)
+}
+
+test "a misspelled character shows up, and so does one who's only found through their own reply"
+    with scenarios {
+  input = """
+    Sube la [niebla].
+    >> Doña Rosa
+    > Dona Rosa: niebla
+    Busca el [bote].
+    >> La Pincoya: cueva
+    Mira el [Caleuche].
+    > La Pincoya: niebla
+    Ven a mi [cueva].
+    > La Pincoya: Caleuche + ancla
+    """
+  expected = """
+    HINT TRAILS (1)
+      niebla (round 0)
+        1. Watch the opening scene: learn niebla (line 1)
+
+    MEETING TRAILS (1)
+      Doña Rosa (round 1)
+        1. Watch the opening scene
+        2. Meet Doña Rosa
+
+    UNREACHABLE REPLIES (4)
+      line 3: Ask Dona Rosa about niebla
+        Dona Rosa has no meeting
+      line 5: Meet La Pincoya, knowing cueva
+        cueva is only highlighted in unreachable replies, first on line 8
+      line 7: Ask La Pincoya about niebla
+        La Pincoya has only unreachable meetings, first on line 5
+      line 9: Ask La Pincoya about Caleuche + ancla
+        La Pincoya has only unreachable meetings, first on line 5
+        Caleuche is only highlighted in unreachable replies, first on line 6
+        ancla is never highlighted
+
+    BROKEN HIGHLIGHTS (0)
+
+    PROBABLY FORGOTTEN HIGHLIGHTS (0)
+
+    """
+  expect_report(input, 1, expected)
+}
+
+test "a greeting is read like a reply, and a character isn't a topic" with scenarios {
+  input = """
+    >> Rosa
+    Mira el [faro] y la [cueva
+    >> Lucho: cueva
+    > Rosa: Rosa
+    """
+  expected = """
+    HINT TRAILS (1)
+      faro (round 1)
+        1. Watch the opening scene
+        2. Meet Rosa: learn faro (line 2)
+
+    MEETING TRAILS (1)
+      Rosa (round 1)
+        1. Watch the opening scene
+        2. Meet Rosa
+
+    UNREACHABLE REPLIES (2)
+      line 3: Meet Lucho, knowing cueva
+        cueva is never highlighted
+      line 4: Ask Rosa about Rosa
+        Rosa is never highlighted
+
+    BROKEN HIGHLIGHTS (1)
+      line 2, column 21: this [ is never closed
+
+    PROBABLY FORGOTTEN HIGHLIGHTS (1)
+      line 2: write [cueva]? The player never learns it
+
+    """
+  expect_report(input, 1, expected)
+}
+
+test "a script with a meeting has MEETING TRAILS, even if nobody can be met" with scenarios {
+  with_tool(() => {
+    result = run_command("-", input: ">> X: a")
+    expect result.exit_code == 1
+    expect result.stdout.starts_with("HINT TRAILS (0)\n\nMEETING TRAILS (0)\n\nUNREACHABLE")
+  })
+}
+
 test "exit codes and errors" with scenarios {
   with_tool(() => {
     expect run_command("game.txt").exit_code == 0
@@ -164,19 +349,20 @@ test "a script can't send control codes to the terminal" with scenarios {
 
 // report.tests and mentions.tests check what the other sections say.
 test "a game gets its whole report, and fails just if it has a fault" (seed: u64) with scenarios {
-  game = Game(seed)
+  game = Game(seed, with_meetings: each(false, true))
   parsed = parser.parse(game.text)
   var whole = ""
   print_report(parsed, rounds.play(parsed.script), line => whole.add("{line}\n"))
-  known = game.play().known
-  is_sound = game.complaints.is_empty()
-    and game.scenes.all(scene => scene.needs.all(word => known.has(word)))
+  player = game.play()
+  is_sound = game.complaints.is_empty() and player.heard.size == game.scenes.size
   with_tool(() => {
     expect run_command("-", input: game.text)
       == CommandResult { exit_code: if is_sound { 0 } else { 1 }, stdout: whole }
   })
 
-  expect section(whole, "HINT TRAILS").count(line => not line.starts_with("    ")) == known.size
+  expect section(whole, "HINT TRAILS").count(line => not line.starts_with("    "))
+    == player.known.size
+  expect whole.contains("MEETING TRAILS") == game.has_meetings()
   expect section(whole, "BROKEN HIGHLIGHTS")
     == game.complaints.map(each => "  line {each.line}, column {each.column}: {each.message}")
 }
@@ -188,6 +374,8 @@ table Piece   | text: Str {
   backslash   | "\\"
   heading     | "\n> X: ñ"
   reply       | "\n> Y: a\n"
+  meeting     | "\n>> X"
+  colon       | ":"
   plus        | "+"
   newline     | "\n"
   space       | " "
@@ -208,5 +396,5 @@ test "any jumble of marks is refused or gets a whole report" (pieces: List<Piece
     if not line.is_empty() and not line.starts_with(" ") { titles += 1 }
   })
 
-  expect titles == 4
+  expect titles == if pieces.has(:meeting) { 5 } else { 4 }
 }

@@ -1,5 +1,5 @@
 // Words the findings for the writers. Each function passes whole lines to `print`.
-import ./hints
+import ./hints { Step }
 import ./mentions { Mention }
 import ./parser { BrokenMark }
 import ./rounds { Progress }
@@ -14,12 +14,29 @@ pub fn print_trails<E>(script: Script, progress: Progress, print: fn(Str) fails 
   for topic, _ in sources {
     first = progress.lessons[topic] else panic("a topic with a source is known")
     print("  {script.topics[topic].name} (round {first.round})")
-    for index, step in hints.steps_to(script, progress, sources, topic) {
-      action = describe_action(script, script.passages[step.passage])
-      learned = step.learned.map(highlight => describe_highlight(script, highlight))
-      lesson = if learned.is_empty() { "" } else { ": learn {learned.join(", ")}" }
-      print("    {index + 1}. {action}{lesson}")
-    }
+    print_steps(script, hints.steps_to(script, progress, sources, :learn(topic)), print)
+  }
+}
+
+pub fn print_meeting_trails<E>(script: Script, progress: Progress, print: fn(Str) fails E) {
+  proved require rounds.is_earned(script, progress), progress.heard_in[opening_scene] == 0
+
+  sources = hints.first_sources(script, progress)
+  met = hints.in_meeting_order(progress)
+  print("MEETING TRAILS ({met.size})")
+  for (character, first) in met {
+    speaker = script.passages[first.passage].origin.speaker() else panic("it is a meeting")
+    print("  {speaker.name} (round {first.round})")
+    print_steps(script, hints.steps_to(script, progress, sources, :meet(character)), print)
+  }
+}
+
+fn print_steps<E>(script: Script, steps: [Step], print: fn(Str) fails E) {
+  for index, step in steps {
+    action = describe_action(script, script.passages[step.passage])
+    learned = step.learned.map(highlight => describe_highlight(script, highlight))
+    lesson = if learned.is_empty() { "" } else { ": learn {learned.join(", ")}" }
+    print("    {index + 1}. {action}{lesson}")
   }
 }
 

@@ -8,6 +8,13 @@ fn trail_lines(game: Game) -> List<Text> {
   lines
 }
 
+fn meeting_trail_lines(game: Game) -> List<Text> {
+  parsed = parser.parse(game.text)
+  var lines = List<Text>()
+  print_meeting_trails(parsed.script, rounds.play(parsed.script), line => lines.push(line))
+  lines
+}
+
 fn Game.action(self, scene: Scene) -> Text {
   if scene.character is none { return "Watch the opening scene" }
   topics = scene.needs.map(word => @name(word)).join(" + ")
@@ -111,6 +118,21 @@ test "each trail takes the first source of each topic, and names only what it us
   }
 
   expect trail_lines(game) == expected
+}
+
+test "each character who can be met has a trail to their earliest meeting" (seed: u64) {
+  game = Game(seed, with_meetings: true)
+  player = game.play()
+  lines = meeting_trail_lines(game)
+  var expected: List<Text> = ["MEETING TRAILS ({player.met.size})"]
+  for who, round in player.met {
+    title = "  {player.meeting(who).spelled} (round {round})"
+    follow_trail(game, lines, title, follower => follower.met.has(who))
+    expected.push(title)
+    expected += expected_steps(game, player, player.meeting(who), [])
+  }
+
+  expect lines == expected
 }
 
 test "each unreachable reply is listed with all that it lacks" (seed: u64) {

@@ -1,9 +1,25 @@
-// Finds the passages that a player has to hear, in order, to learn a topic.
+// Finds the passages that a player has to hear, in order, to learn a topic or meet someone.
 import ./rounds { Lesson, Progress }
-import ./script { Passage, PassageId, Script, TopicId, opening_scene }
+import ./script { CharacterId, Passage, PassageId, Script, TopicId, opening_scene }
 
 // Every trail begins here, even if it has no use for the opening scene's topics.
 const start = Lesson { passage: opening_scene, round: 0 }
+
+pub type Goal = learn(TopicId) | meet(CharacterId)
+
+pub fn Goal.first_reached(self, progress: Progress) -> Lesson? {
+  match self {
+    :learn(topic) => progress.lessons[topic]
+    :meet(character) => progress.meetings[character]
+  }
+}
+
+pub spec fn Goal.is_in(self, script: Script) -> Bool {
+  match self {
+    :learn(topic) => topic < script.topics.size
+    :meet(character) => character < script.characters.size
+  }
+}
 
 // Whether the earlier steps teach all that each step needs, and meet the character that it asks.
 pub spec fn works(script: Script, trail: [Lesson]) -> Bool {
@@ -35,21 +51,28 @@ pub spec fn rests_on(script: Script, progress: Progress, passage: Passage, step:
       and progress.meetings[character] == step)
 }
 
-// Returns none if the topic can never be learned.
-pub fn trail_to(script: Script, progress: Progress, topic: TopicId) -> List<Lesson>? {
+// Returns none if the goal can never be reached.
+pub fn trail_to(script: Script, progress: Progress, goal: Goal) -> List<Lesson>? {
   proved require rounds.is_earned(script, progress), progress.heard_in[opening_scene] == 0
-  require topic < script.topics.size
-  claim (result is not none) == progress.knows(topic)
+  proved require goal.is_in(script)
+  claim (result is not none) == match goal {
+    :learn(topic) => progress.knows(topic)
+    :meet(character) => progress.has_met(character)
+  }
+
   claim if result is some(trail) {
     works(script, trail)
       and trail.first()?.passage == opening_scene
       and trail.last() is some(last)
-      and script.passages[last.passage].teaches(topic)
+      and match goal {
+        :learn(topic) => script.passages[last.passage].teaches(topic)
+        :meet(character) => script.passages[last.passage].meets(character)
+      }
   }
 
   // Each topic comes from the step where it's first learned.
   claim if result is some(trail) {
-    trail.last() == progress.lessons[topic] and every at, step in trail {
+    trail.last() == goal.first_reached(progress) and every at, step in trail {
       every need in script.passages[step.passage].needs {
         any earlier in 0..at { progress.lessons[need] == trail[earlier] }
       }
@@ -68,12 +91,13 @@ pub fn trail_to(script: Script, progress: Progress, topic: TopicId) -> List<Less
   // No step after the opening scene is a detour.
   claim if result is some(trail) {
     every step in trail {
-      step == start or progress.lessons[topic] == step or is_needed(script, progress, step, trail)
+      step == start
+        or goal.first_reached(progress) == step
+        or is_needed(script, progress, step, trail)
     }
   }
 
-  goal = try progress.lessons[topic]
-  var steps = leading_to(script, progress, goal)
+  var steps = leading_to(script, progress, try goal.first_reached(progress))
   steps.push_unique(start)
   steps.sorted_by(lesson => (lesson.round, lesson.passage))
 }

@@ -4,7 +4,7 @@ import ./parser
 fn trail(text: Str, name: Str) -> List<Size>? {
   parsed = parser.parse(text)
   topic = parsed.script.topics.find_where(each => each.name == name) else panic("no such topic")
-  steps = try trail_to(parsed.script, rounds.play(parsed.script), topic)
+  steps = try trail_to(parsed.script, rounds.play(parsed.script), :learn(topic))
   steps.map(step => step.passage)
 }
 
