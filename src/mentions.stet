@@ -4,7 +4,7 @@ import ./parser { PlainText }
 import ./phrases { Phrases }
 import ./questions { Questions }
 import ./rounds { Progress }
-import ./script { PassageId, Script, TopicId, opening_scene, single_spaced }
+import ./script { Passage, PassageId, Script, TopicId, opening_scene, single_spaced }
 import ./visible
 
 // A shorter wording, such as "él", "ella" or "that", is too common to suggest the topic it once
@@ -33,16 +33,23 @@ pub fn find_forgotten(
       continue
     }
 
-    // If avoiding this topic costs the player another, whoever knows that one knows this one too.
     avoiding = rounds.play_without(script, questions.teachers_of(topic))
     for mention in suspects {
-      needs = script.passages[mention.passage].needs
-      is_implied = needs.any(need => progress.knows(need) and not avoiding.knows(need))
-      if not is_implied { forgotten.add(mention) }
+      if not is_implied(script, script.passages[mention.passage], progress, avoiding) {
+        forgotten.add(mention)
+      }
     }
   }
 
   mentions.filter(mention => forgotten.has(mention))
+}
+
+// If avoiding a topic costs the player another topic or a character that the passage needs, then
+// whoever hears the passage knows the avoided one too.
+fn is_implied(script: Script, passage: Passage, progress: Progress, avoiding: Progress) -> Bool {
+  if passage.needs.any(need => progress.knows(need) and not avoiding.knows(need)) { return true }
+  character = script.must_meet(passage) else return false
+  progress.has_met(character) and not avoiding.has_met(character)
 }
 
 // One highlight is enough for a passage, so only its first mention of each topic is kept.

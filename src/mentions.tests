@@ -66,6 +66,34 @@ test "in an unreachable reply, only the topics that can be learned imply others"
   expect forgotten("[a]\n> X: never\n[b] [c]\n> Y: c\nb") == ["5 b"]
 }
 
+test "greetings are searched, and a character's name is no mention" {
+  expect forgotten(">> X\nX, b\n>> Y: never\nb\n> X: b") == ["2 b", "4 b"]
+}
+
+test "a reply's player knows what's unavoidable on the way to meeting its character" {
+  reply = each("> X: a", "> X: never") + "\nb"
+  expect forgotten("[a]\n>> X\n[b]\n{reply}").is_empty()  // From the greeting.
+  expect forgotten("[a]\n>> Y\n[b] [c]\n>> X: c\n{reply}").is_empty()  // Before it.
+  expect forgotten("[a]\n>> Y\n[b]\n>> X: b\n>> X: a\n[b]\n{reply}").is_empty()  // By either one.
+  expect forgotten("[a]\n>> X\n[b]\n>> X: a\n{reply}") == ["6 b"]  // By just one of two.
+  expect forgotten("[a]\n>> Y\n[b]\n>> X\n{reply}") == ["6 b"]  // Nobody has to meet Y.
+}
+
+test "a meeting that can't be heard implies nothing" {
+  expect forgotten("[a]\n>> Y\n[b]\n>> X: b + never\n[b]\n> X: a\nb") == ["7 b"]
+}
+
+test "a greeting's player needn't have heard the character's other meetings" {
+  expect forgotten("[a]\n>> X\n[b]\n>> X: a\nb") == ["5 b"]
+}
+
+test "meetings with the same heading are heard together, but never with a reply" {
+  expect forgotten("[a] [z]\n>> X: a + z\n[b]\n>> x: z + a\nb").is_empty()
+  expect forgotten(">> X\nb\n>> X\n[b]").is_empty()
+  expect forgotten("[a]\n>> X\n>> X: a\n[b]\n> X: a\nb") == ["6 b"]
+  expect forgotten("[a]\n>> X: a\nb\n> X: a\n[b]") == ["3 b"]
+}
+
 // With two words, phrases overlap in every way. Each is long enough to count as a wording.
 type Noun = llave | cueva
 type Nouns = List<Noun> where 1 <= it.size <= 3
@@ -96,28 +124,34 @@ fn meaning(game: Game, word: Word) -> Word? {
 }
 
 // Whether the player learns the topic from anything that's said when this scene's question is
-// asked.
+// asked, or its meeting takes place.
 fn is_in_answer(game: Game, scene: Scene, topic: Word) -> Bool {
   game.scenes.any(
     other => other.character == scene.character
+      and other.is_meeting == scene.is_meeting
       and Set.of(other.needs) == Set.of(scene.needs)
       and other.teaches(topic)
   )
 }
 
 // Whether a player can hear this scene to its end without knowing the topic. In an unreachable
-// reply, they're given the needed topics that nobody can learn.
+// scene, they're given the needed topics that nobody can learn, and a character nobody can meet.
 fn can_miss(game: Game, scene: Scene, topic: Word) -> Bool {
-  known = game.play().known
-  avoiding = game.play_only(game.scenes.filter(other => not is_in_answer(game, other, topic))).known
+  best = game.play()
+  var avoiding = game.play_only(game.scenes.filter(other => not is_in_answer(game, other, topic)))
+  for need in scene.needs {
+    if not best.known.has(need) { avoiding.known[need] = 0 }
+  }
+
+  if scene.character is some(who) and not best.met.has(who) { avoiding.met[who] = 0 }
   not game.scenes[0].teaches(topic)
     and not is_in_answer(game, scene, topic)
     and not scene.needs.has(topic)
-    and scene.needs.all(need => avoiding.has(need) or not known.has(need))
+    and game.can_hear(scene, avoiding)
 }
 
 test "a mention is reported just if it can be read without its topic" (seed: u64) {
-  game = Game(seed)
+  game = Game(seed, with_meetings: each(false, true))
   known = game.play().known
   var expected = List<Text>()
   for scene in game.scenes {
