@@ -133,6 +133,8 @@ pub fn play_without(script: Script, skipped: Set<PassageId>) -> Progress {
     heard_in: List.filled(script.passages.size, none),
   }
 
+  // After round 0, the only passages worth trying are the meetings that need nothing, and those
+  // that need a newly learned topic or a newly met character.
   var candidates: List<PassageId> = [opening_scene], round = 0
   while not candidates.is_empty() {
     // The earlier rounds missed nothing, and all that is now due is among the candidates.
@@ -165,9 +167,7 @@ fn play_round(
     hear_if_due(script, skipped, edit progress, Lesson { passage: id, round }, edit next)
   }
 
-  // A meeting that needs no topic is due in round 1. From then on, only the passages that need a
-  // newly learned topic or a newly met character are worth trying.
-  if round == 0 { return List.filled_by(script.passages.size, id => id) }
+  if round == 0 { next.extend(script.free_meetings) }
 
   // Without this, the proof takes a long search.
   prove every id in 0..script.passages.size {

@@ -36,6 +36,7 @@ pub type Script {
   pub readonly characters: List<Character> = [],
   pub readonly passages: List<Passage>,
   pub readonly has_meetings: Bool = false,
+  pub readonly free_meetings: List<PassageId> = [],  // Those that need no topic.
   topic_by_key: Map<Text, TopicId> = Map(),
   character_by_key: Map<Text, CharacterId> = Map(),
 }
@@ -46,6 +47,10 @@ pub type Script {
       and (passage.origin is :meeting(_) or passage.needs.is_empty() == (id == opening_scene))
   }
   claim @has_meetings == any passage in @passages { passage.origin is :meeting(_) }
+  claim every id in @free_meetings { id < @passages.size }
+  claim every id, passage in @passages {
+    if id != opening_scene and passage.needs.is_empty() { @free_meetings.has(id) }
+  }
   claim every _, topic in @topic_by_key { topic < @topics.size }
 
   // Names with different keys are never the same topic.
@@ -161,6 +166,7 @@ pub fn Script.start_passage(edit self, take origin: Origin, take needs: List<Top
 
   if origin is :reply(asked) { @characters[asked.character].replies.push(@passages.size) }
   if origin is :meeting(_) { @has_meetings = true }
+  if needs.is_empty() { @free_meetings.push(@passages.size) }
   @passages.push(Passage { origin, needs, highlights: [] })
 }
 

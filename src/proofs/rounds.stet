@@ -98,7 +98,8 @@ spec fn only_adds(before: [Lesson?], after: [Lesson?], lesson: Lesson) -> Bool {
   }
 }
 
-// A passage that only now becomes due needs a topic or a character from this round.
+// A passage that only now becomes due needs a topic or a character from this round, or it's a
+// meeting that needs neither.
 proof fn newly_due_is_queued(
   script: Script,
   skipped: Set<PassageId>,
@@ -107,7 +108,8 @@ proof fn newly_due_is_queued(
   id: Int,
   round: Int,
 ) {
-  require round > 0, has_queued(script, progress, next, round)
+  require round >= 0, has_queued(script, progress, next, round)
+  require round > 0 or every free in script.free_meetings { next.has(free) }
   require is_due(script, skipped, progress, id, round + 1)
   require not is_due(script, skipped, progress, id, round)
   claim next.has(id)
