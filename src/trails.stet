@@ -99,7 +99,28 @@ pub fn trail_to(script: Script, progress: Progress, goal: Goal) -> List<Lesson>?
 
   var steps = leading_to(script, progress, try goal.first_reached(progress))
   steps.push_unique(start)
-  steps.sorted_by(lesson => (lesson.round, lesson.passage))
+  trail = steps.sorted_by(lesson => (lesson.round, lesson.passage))
+  prove every step in trail {
+    was_heard(progress, step) and is_supported(script, progress, step, trail)
+  }
+
+  proof sorted_trail_works(script, progress, trail)
+  trail
+}
+
+// All that a step rests on comes from an earlier round, and so from an earlier step.
+proof fn sorted_trail_works(script: Script, progress: Progress, trail: [Lesson]) {
+  require rounds.is_earned(script, progress)
+  require every step in trail {
+    was_heard(progress, step) and is_supported(script, progress, step, trail)
+  }
+
+  require every at, step in trail {
+    every earlier in 0..at { trail[earlier].round <= step.round }
+  }
+
+  claim every at, step in trail { is_supported(script, progress, step, trail[..at]) }
+  claim works(script, trail)
 }
 
 // Returns the goal and every lesson that it rests on, each once.

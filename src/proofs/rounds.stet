@@ -108,7 +108,7 @@ proof fn newly_due_is_queued(
   id: Int,
   round: Int,
 ) {
-  require round >= 0, has_queued(script, progress, next, round)
+  require round >= 0, is_earned(script, progress), has_queued(script, progress, next, round)
   require round > 0 or every free in script.free_meetings { next.has(free) }
   require is_due(script, skipped, progress, id, round + 1)
   require not is_due(script, skipped, progress, id, round)
