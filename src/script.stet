@@ -201,6 +201,12 @@ pub fn Passage.meets(self, character: CharacterId) -> Bool {
 // Returns the character who has to be met before this passage can be heard. In a script with no
 // meeting, everyone can be asked from the start.
 pub fn Script.must_meet(self, passage: Passage) -> CharacterId? {
+  spec is_any_met = any other in @passages { other.origin is :meeting(_) }
+  claim match passage.origin {
+    :reply(asked) => if is_any_met { result == asked.character } else { result is none }
+    :opening_scene | :meeting(_) => result is none
+  }
+
   if @has_meetings and passage.origin is :reply(speaker) { speaker.character } else { none }
 }
 

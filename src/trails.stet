@@ -33,6 +33,18 @@ pub spec fn works(script: Script, trail: [Lesson]) -> Bool {
   }
 }
 
+// However someone plays, they never get to a passage that the rounds call unreachable.
+pub proof fn no_play_goes_further(script: Script, progress: Progress, played: [Lesson]) {
+  require rounds.is_prompt(script, progress), rounds.is_finished(script, progress)
+  require works(script, played)
+  claim every step in played { progress.has_heard(step.passage) }
+  decreases played.size
+
+  if played.size > 0 {
+    no_play_goes_further(script, progress, played[..played.size - 1])
+  }
+}
+
 // Some step of the trail needs a topic that's first learned in this one, or asks a character who's
 // first met in it.
 pub spec fn is_needed(script: Script, progress: Progress, step: Lesson, trail: [Lesson]) -> Bool {
