@@ -24,6 +24,30 @@ grep -qxF 'HINT TRAILS (0)' out
 grep -qxF 'UNREACHABLE REPLIES (19980)' out
 grep -qxF '  line 1, column 9: this [ is never closed' out
 
+# 500 characters, written backwards, who are each met through the last one's 40 replies.
+awk 'BEGIN {
+  print "Mira el [faro] y el [tema 1]."
+  for (who = 500; who >= 1; who--) {
+    printf ">> Vecina %d: tema %d\n", who, who
+    for (reply = 1; reply <= 40; reply++)
+      printf "> VECINA %d: faro\nOlvida el tema %d, y busca el [tema %d].\n",
+        who, (who + 1) / 2, who + 1
+  }
+}' > cast.txt
+"$PROGRAM" cast.txt > out
+grep -qxF 'MEETING TRAILS (500)' out
+grep -qxF '  Vecina 500 (round 999)' out
+grep -qxF '    1001. Ask VECINA 500 about faro: learn tema 501 (line 4)' out
+grep -qxF 'PROBABLY FORGOTTEN HIGHLIGHTS (0)' out
+
+# One misspelled meeting cuts off everyone after it.
+code=0
+sed 's/^>> Vecina 2:/>> Besina 2:/' cast.txt | "$PROGRAM" - > out || code=$?
+test "$code" = 1
+grep -qxF 'UNREACHABLE REPLIES (20458)' out
+grep -qxF '    VECINA 2 has no meeting' out
+grep -qxF '    VECINA 500 has only unreachable meetings, first on line 2' out
+
 # One very long line.
 code=0
 awk 'BEGIN { for (i = 0; i < 200000; i++) printf "[ñ" }' | "$PROGRAM" - > out || code=$?
