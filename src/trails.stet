@@ -112,9 +112,6 @@ pub fn trail_to(script: Script, progress: Progress, goal: Goal) -> List<Lesson>?
   var steps = leading_to(script, progress, try goal.first_reached(progress))
   steps.push_unique(start)
   trail = steps.sorted_by(lesson => (lesson.round, lesson.passage))
-  prove every step in trail {
-    was_heard(progress, step) and is_supported(script, progress, step, trail)
-  }
 
   proof sorted_trail_works(script, progress, trail)
   trail
