@@ -24,28 +24,25 @@
   ordinary text, like an unclosed one. In `[a [b]`, only `b` is highlighted.
 - A backslash can't itself be escaped, and doesn't escape `|`. A heading can't name a topic that has
   a bracket in it, and a `#` in a heading doesn't start a comment.
-- `>> Rosa` and `>> Rosa: faro + llave` start a meeting, whose greeting is read like a reply. Its
-  heading is refused for the same faults as a reply's, except that it needs no colon. Either heading
-  is refused if its character has `[` or `]`, even after a backslash.
+- A meeting's heading is refused for the same faults as a reply's, except that it needs no colon.
+  Either heading is refused if its character has `[` or `]`, even after a backslash.
 - Only invisible characters may stand between a meeting's two `>`. `> > Rosa: faro` is a reply.
-- Characters' names are compared as topics' names are, but aren't topics. A character is printed as
-  the heading in question spells it. `O’Higgins` and `O'Higgins` are two names.
-- In a script with any meeting, a reply is heard in the first round after its topics are known and
-  its character is met, by any of their meetings. A meeting is heard in the first round after its
-  topics are known, or in round 1 if it needs none, even if its character was already met.
+- A character's name isn't a topic, and is printed as the heading in question spells it.
+- `O’Higgins` and `O'Higgins` are two names.
+- A meeting is still heard if its character was already met.
 - A reply or a greeting may be empty. None replaces another, and nothing is forgotten. If two
   replies, or two meetings, have the same character and topics, the player hears both, so a
   highlight in one excuses a mention in the other. A meeting and a reply are never heard together.
-- A topic is any name that's highlighted or is in a heading. It's printed as it was first spelled.
-  One with a `+` in its name can be learned, but no heading can name it.
+- A topic is any name that's highlighted or that a heading needs. It's printed as it was first
+  spelled. One with a `+` in its name can be learned, but no heading can name it.
 - A trail learns each topic in its earliest round, from the first such reply or meeting in the
   script, and meets each character that it asks in the same way. It isn't always the trail with the
   fewest questions. It starts with the opening scene, and its steps go by round and then by line.
   They name only the topics that it uses, in the order that a question or a meeting first needs them.
 - A script with any meeting gets MEETING TRAILS, even if nobody can be met. It has the trail to each
   character's earliest meeting, by that meeting's round and then its line.
-- A meeting that's never heard counts as an unreachable reply. If a reply's character is never met,
-  that's its first reason, with the line of their first meeting if they have any.
+- If a reply's character is never met, that's the first reason why it's unreachable, with the line
+  of their first meeting if they have any.
 - A mention is a topic's name, or a wording of five or more characters that hides it somewhere, as
   whole words within one line. Plurals aren't matched. A name doesn't count inside a longer name,
   nor a wording inside any longer phrase, but otherwise mentions may overlap. A phrase with several

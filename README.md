@@ -1,15 +1,16 @@
 # Conversation Keyword Trail
 
 Reads the highlighted words in an adventure game's dialogue as topics that the player learns, and
-unlocks them in rounds from the opening scene. It prints a hint trail for each topic, the replies
-that can never be reached, broken highlights, and mentions that probably should be highlighted.
+unlocks them in rounds from the opening scene. It prints a hint trail for each topic and for each
+character who has to be met, the replies and meetings that can never be reached, broken highlights,
+and mentions that probably should be highlighted.
 
     stet build
     tmp/main examples/caleta.txt
 
-Give `-` to read standard input. The exit code is 1 if a reply is unreachable or a highlight is
-broken, 2 if the script can't be read or the report can't be written, and otherwise 0. Forgotten
-highlights are only advice.
+Give `-` to read standard input. The exit code is 1 if a reply or a meeting is unreachable or a
+highlight is broken, 2 if the script can't be read or the report can't be written, and otherwise 0.
+Forgotten highlights are only advice.
 
 ## Writing a script
 
@@ -37,13 +38,15 @@ Espéralo allí a medianoche.
 | Text before the first heading | The opening scene |
 | `> Rosa: faro` | A heading. Rosa's reply about `faro` runs from here to the next one |
 | `> Rosa: faro + llave` | A reply that needs all of these topics |
+| `>> Rosa` | A heading for a meeting. Rosa's greeting runs from here to the next one, and may be empty |
+| `>> Rosa: faro + llave` | A meeting that needs all of these topics |
 | `[faro]` | A highlight, which teaches `faro`. It has to close on the same line |
 | `[mi compadre\|farero]` | A highlight that shows "mi compadre" and teaches `farero` |
 | `# …` at the start of a line | A comment |
 | `\[`, `\]`, `\>`, `\#` | Ordinary punctuation |
 
-Case, extra spaces and invisible characters don't matter in a topic. Accents do: `papa` isn't
-`papá`.
+Case, extra spaces and invisible characters don't matter in a topic or in a character's name. Accents
+do: `papa` isn't `papá`.
 
 ## Reading the report
 
@@ -83,46 +86,85 @@ by the end of that reply, whichever way they came. That's why "niebla" on line 8
 The script is replayed for each topic that's mentioned, so time grows with topics times replies:
 2,000 of each took 0.2 s, and 20,000 of each took about 30 s.
 
+## Meetings
+
+In a script with no meeting, everyone can be asked from the start. With any meeting, a character can
+only be asked once they're met, by any one of their meetings, so a misspelled name shows up as
+`Dona Rosa has no meeting`. A meeting that's never heard is listed among the unreachable replies.
+
+```text
+La lancha te deja bajo el [faro].
+>> Doña Rosa
+Buenas. Cuidado con la [niebla].
+> Doña Rosa: faro
+Lo cuidaba el de la [cueva].
+>> La Pincoya: cueva
+Te esperaba.
+> La Pincoya: niebla
+Ahí viene el [Caleuche].
+```
+
+A meeting is heard in the first round after its topics are known, or in round 1 if it needs none,
+and its character answers from the next. Each hint trail meets the characters that it asks, and one
+more section follows those trails:
+
+```text
+MEETING TRAILS (2)
+  Doña Rosa (round 1)
+    1. Watch the opening scene
+    2. Meet Doña Rosa
+  La Pincoya (round 3)
+    1. Watch the opening scene: learn faro (line 1)
+    2. Meet Doña Rosa
+    3. Ask Doña Rosa about faro: learn cueva (line 5)
+    4. Meet La Pincoya, knowing cueva
+```
+
 ## What's proved and what's tested
 
 Proved, for any script whose lines have been sorted into headings, comments and dialogue:
-- Each heading makes one reply, which needs exactly the topics that it names. The opening scene is
-  the only passage that needs nothing, and the only one that's heard in round 0.
+- Each heading makes one reply or one meeting, as it says, which has its character and needs exactly
+  the topics that it names. Every reply needs a topic. Only the opening scene is heard in round 0.
 - Every highlight comes from an unescaped `[` whose next unescaped bracket on that line is a `]`. It
-  has that mark's wording, topic and line, and belongs to the reply that it's written in. No
+  has that mark's wording, topic and line, and belongs to the passage that it's written in. No
   well-formed mark is missed.
-- So an unclosed highlight unlocks nothing. It stays in its reply's ordinary text, and it's listed
+- So an unclosed highlight unlocks nothing. It stays in its passage's ordinary text, and it's listed
   with its line and column. Every other broken mark is listed too, and nothing else is.
-- A topic becomes known only through a highlight in the opening scene or in a reply whose own topics
-  were all learned in earlier rounds.
-- Nothing reachable is missed. Every highlight that's heard is learned, and every reply is heard in
-  the first round after its topics are known. The report is only ever given such a finished game.
-- Every known topic has a trail, which starts at the opening scene. It works for a player who picks
-  up only the topics that its steps name: each step needs only what earlier ones name, and the last
-  one names the topic. Each topic that a step names is highlighted in that step's passage, with that
-  wording and on that line. Working out those steps can't crash.
+- A topic becomes known only through a highlight in the opening scene, or in a reply or a meeting
+  whose own topics were all learned in earlier rounds.
+- In a script with any meeting, no reply is heard, and so nothing is learned from it, unless one of
+  its character's meetings was heard in an earlier round.
+- Nothing reachable is missed. Every highlight that's heard is learned, and every reply or meeting
+  is heard in the first round after the player has all that it needs. No order of play gets to one
+  that the rounds leave unheard. The report is only ever given such a finished game.
+- Every known topic and every character who's met has a trail, which starts at the opening scene.
+  It works for a player who picks up only the topics that its steps name: each step needs only what
+  earlier ones name, and in a script with meetings, asks only a character whom an earlier one meets.
+  The last step names the topic or meets the character. Each topic that a step names is highlighted
+  in that step's passage, with that wording and on that line. Working out those steps can't crash.
 
 The sorting is proved to keep every line in its place, and to refuse a script only for a line that
 is refused by itself. Otherwise, these proofs are about runs that finish without a crash.
 
 The proofs take these small rules as the code has them, so they're only tested:
-- Whether one line is a heading, a comment, dialogue or refused, and how a heading splits into a
-  character and topics (`lines.classify`).
+- Whether one line is a reply's heading, a meeting's, a comment, dialogue or refused, and how a
+  heading splits into a character and topics (`lines.classify`).
 - How the inside of a mark splits at `|`, and when it's blank or has too many (`dialogue.mark_at`
   and `Mark.fault`).
-- Which spellings are the same topic, and how a name or a wording is tidied (`script.topic_key` and
-  `single_spaced`).
+- Which spellings are the same topic or character, and how a name or a wording is tidied
+  (`script.topic_key` and `single_spaced`).
 - Which characters are invisible, and so ignored by all three of those (`visible`).
 
 Also only tested:
 - Turning the results into the report's text, and the exit codes. That includes the spelling that's
-  printed for a topic, the order of each list, which of two equally early replies a trail takes, and
-  why a reply is unreachable.
+  printed for a topic or a character, the order of each list, which of two equally early replies or
+  meetings a trail takes, and why one is unreachable.
 - Finding forgotten highlights.
 - That the program finishes, and that the rest of it doesn't crash.
 
-The tests draw games with several spellings of each topic, replies of several lines that need up to
-five topics, and good and broken marks on the same line. Each section of their reports is compared
-with a slow model's, and a simulated player follows each printed trail to the letter. Jumbles of
-brackets, bars and backslashes are compared with a slow reader. Every invisible character is tried
-at a line's ends and inside a name. test/large.sh runs the built program on large scripts.
+The tests draw games with and without meetings, with several spellings of each topic and character,
+replies of several lines that need up to five topics, and good and broken marks on the same line.
+Each section of their reports is compared with a slow model's, and a simulated player follows each
+printed trail to the letter. Jumbles of brackets, bars and backslashes are compared with a slow
+reader. Every invisible character is tried at a line's ends and inside a name. test/large.sh runs
+the built program on large scripts.
