@@ -1,5 +1,13 @@
 # Notes
 
+## Open question
+How should a trail be ordered when grouping its steps by character would break it? Say that Rosa
+gives the `llave`, Lucho trades it for the `remo`, and Rosa is then asked about the `remo`. Grouped,
+the trail would ask Lucho about the `llave` before it's learned. SPEC.md says that every trail works
+in order, so that wins: such a trail comes back to Rosa, and is grouped everywhere else. Sometimes
+another order of the characters would save coming back. That isn't tried, since the ticket sets
+their order.
+
 ## Rules that must always hold
 1. A topic becomes known only through the opening scene, or a reply or a meeting that the player can
    already reach.
@@ -11,6 +19,10 @@
    topic yet.
 6. In a script with meetings, no reply is heard, and nothing is learned from it, before its
    character is met.
+7. Grouping a trail by character only reorders its steps. None is added, lost or repeated, each
+   teaches the same topics, and the first and the last stay where they are.
+8. A trail whose steps are already together by character, when they go by round and then by line,
+   keeps that order.
 
 ## Other rules
 - A script gets no report if it has a malformed heading or invalid UTF-8, or if a line has another
@@ -37,8 +49,12 @@
   spelled. One with a `+` in its name can be learned, but no heading can name it.
 - A trail learns each topic in its earliest round, from the first such reply or meeting in the
   script, and meets each character that it asks in the same way. It isn't always the trail with the
-  fewest questions. It starts with the opening scene, and its steps go by round and then by line.
-  They name only the topics that it uses, in the order that a question or a meeting first needs them.
+  fewest questions. Its steps name only the topics that it uses, in the order that a question or a
+  meeting first needs them in the trail as it's printed.
+- A trail starts with the opening scene. Its other steps are put by round and then by line, and then
+  grouped into visits to one character, which go in the order of their last steps. A step joins the
+  visit of its character's next step, unless an earlier visit needs a topic that it teaches. Then it
+  ends a visit of its own.
 - A script with any meeting gets MEETING TRAILS, even if nobody can be met. It has the trail to each
   character's earliest meeting, by that meeting's round and then its line.
 - If a reply's character is never met, that's the first reason why it's unreachable, with the line
