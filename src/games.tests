@@ -75,6 +75,47 @@ pub fn Game.new(seed: u64, with_meetings: Bool = false) -> Game {
   game
 }
 
+const villagers: List<Word> = [:rosa, :old_man, :father, :potato]
+
+// A game with long trails that cross between four characters. Each scene teaches a new topic.
+pub fn Game.errand(seed: u64, with_meetings: Bool) -> Game {
+  var writer = Writer { rng: random.new(seed) }
+  writer.add_lesson(Scene {}, Word.all[0])
+  for at in 1..Word.all.size {
+    character = writer.phrase(villagers)
+    is_met = writer.game.scenes.any(scene => scene.character == character.word)
+    is_meeting = with_meetings and (not is_met or writer.rng.chance(0.2))
+    var needs = List<Word>()
+    for _ in 0..writer.rng.below(3) + if is_meeting { 0 } else { 1 } {
+      needs.push_unique(writer.pick(Word.all[..at]))
+    }
+
+    arrow = if is_meeting { ">>" } else { ">" }
+    topics = if needs.is_empty() { "" } else { ": {needs.map(need => need.lower).join(" + ")}" }
+    writer.game.text.add("{arrow} {character.spelled}{topics}\n")
+    writer.line += 1
+    scene = Scene {
+      is_meeting,
+      character: character.word,
+      spelled: character.spelled,
+      line: writer.line,
+      needs,
+    }
+
+    writer.add_lesson(scene, Word.all[at])
+  }
+
+  writer.game
+}
+
+fn Writer.add_lesson(edit self, take scene: Scene, topic: Word) {
+  @line += 1
+  name = @name([topic])
+  scene.marks.push(Mark { topic, wording: name })
+  @game.text.add("[{name.spelled}]\n")
+  @game.scenes.push(scene)
+}
+
 fn Writer.pick<T: Copy>(edit self, choices: [T]) -> T { choices[@rng.below(choices.size)] }
 
 fn Writer.phrase(edit self, words: [Word]) -> Phrase {

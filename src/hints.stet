@@ -2,6 +2,7 @@
 import ./rounds { Lesson, Progress }
 import ./script { CharacterId, Highlight, PassageId, Script, TopicId, opening_scene }
 import ./trails { Goal }
+import ./visits
 
 // A step names only the topics that its trail has a use for, which may be none.
 pub data Step { passage: PassageId, learned: List<Highlight> }
@@ -122,7 +123,8 @@ pub fn steps_to(
   claim result.first()?.passage == opening_scene
   claim never panics
 
-  trail = trails.trail_to(script, progress, goal) else panic("the goal can be reached")
+  by_round = trails.trail_to(script, progress, goal) else panic("the goal can be reached")
+  trail = visits.grouped(script, progress, by_round)
   useful = useful_topics(script, trail, goal)
   learned = by_passage(script, progress, sources, useful)
   trail.map(step => Step { passage: step.passage, learned: learned.get(step.passage) else [] })

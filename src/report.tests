@@ -1,6 +1,10 @@
 import ./games { Game, Mark, Player, Scene, Word }
 import ./parser
 
+fn draw_game(seed: u64, is_errand: Bool, with_meetings: Bool) -> Game {
+  if is_errand { Game.errand(seed, with_meetings) } else { Game(seed, with_meetings) }
+}
+
 fn trail_lines(game: Game) -> List<Text> {
   parsed = parser.parse(game.text)
   var lines = List<Text>()
@@ -63,7 +67,7 @@ fn follow_trail(game: Game, lines: [Text], title: Str, is_done: fn(Player) -> Bo
 }
 
 test "a new player can follow each printed trail to the letter" (seed: u64) {
-  game = Game(seed, with_meetings: each(false, true))
+  game = draw_game(seed, is_errand: each(false, true), with_meetings: each(false, true))
   lines = trail_lines(game)
   for word, round in game.play().known {
     title = "  {game.name(word)} (round {round})"
@@ -81,17 +85,63 @@ fn Player.meeting(self, who: Word) -> Scene {
     else panic("the character is met")
 }
 
-// The trail ends with the `last` scene, and uses the `goals` as well as what its own steps need.
-fn expected_steps(game: Game, player: Player, last: Scene, goals: [Word]) -> List<Text> {
+// Returns the `last` scene and all that leads to it, by round and then by line.
+fn scenes_to(game: Game, player: Player, last: Scene) -> List<Scene> {
   var scenes: List<Scene> = []
   for scene in player.heard.keys().reversed() {
     is_needed = scenes.any(
-      later => later.needs.any(word => player.source(word) == scene)
+      later => player.needs(later, scene)
         or (game.asks(later) is some(who) and player.meeting(who) == scene)
     )
     if scene == last or is_needed or scene.character is none { scenes.insert(0, scene) }
   }
 
+  scenes
+}
+
+fn Player.needs(self, later: Scene, scene: Scene) -> Bool {
+  later.needs.any(word => @source(word) == scene)
+}
+
+// The characters go in the order of their last steps, each with all of their steps.
+fn one_visit_each(scenes: [Scene]) -> List<Scene> {
+  var grouped = List<Scene>()
+  for at, scene in scenes {
+    if scenes[at + 1..].any(later => later.character == scene.character) { continue }
+    grouped += scenes.filter(each => each.character == scene.character)
+  }
+
+  grouped
+}
+
+fn Player.can_follow(self, scenes: [Scene]) -> Bool {
+  for at, scene in scenes {
+    if not scene.needs.all(word => scenes[..at].has(@source(word))) { return false }
+  }
+
+  true
+}
+
+// Where one visit each doesn't work, the last visit takes its character's steps from the end, until
+// it gets to one that's needed before it.
+fn Player.in_visits(self, scenes: [Scene]) -> List<Scene> {
+  if @can_follow(one_visit_each(scenes)) { return one_visit_each(scenes) }
+
+  var left = copy scenes, placed = List<Scene>()
+  while not left.is_empty() {
+    who = left[left.size - 1].character
+    while left.find_last_where(scene => scene.character == who) is some(at) {
+      if left.any(other => @needs(other, left[at])) { break }
+      placed.insert(0, left.remove(at))
+    }
+  }
+
+  placed
+}
+
+// The trail ends with the `last` scene, and uses the `goals` as well as what its own steps need.
+fn expected_steps(game: Game, player: Player, last: Scene, goals: [Word]) -> List<Text> {
+  scenes = player.in_visits(scenes_to(game, player, last))
   used = Set.of(scenes.flat_map(scene => scene.needs) + goals).keys()
   var steps = List<Text>()
   for index, scene in scenes {
@@ -109,7 +159,7 @@ fn expected_steps(game: Game, player: Player, last: Scene, goals: [Word]) -> Lis
 }
 
 test "each trail takes the first source of each topic, and names only what it uses" (seed: u64) {
-  game = Game(seed, with_meetings: each(false, true))
+  game = draw_game(seed, is_errand: each(false, true), with_meetings: each(false, true))
   player = game.play()
   var expected: List<Text> = ["HINT TRAILS ({player.known.size})"]
   for word, round in player.known {
@@ -121,7 +171,7 @@ test "each trail takes the first source of each topic, and names only what it us
 }
 
 test "each character who can be met has a trail to their earliest meeting" (seed: u64) {
-  game = Game(seed, with_meetings: true)
+  game = draw_game(seed, is_errand: each(false, true), with_meetings: true)
   player = game.play()
   lines = meeting_trail_lines(game)
   var expected: List<Text> = ["MEETING TRAILS ({player.met.size})"]
@@ -133,6 +183,28 @@ test "each character who can be met has a trail to their earliest meeting" (seed
   }
 
   expect lines == expected
+}
+
+test "the errands reach the hard cases of grouping" {
+  with_meetings = each(false, true)
+  var regrouped = 0, partly_regrouped = 0, held_back = 0
+  for seed in 0..100 {
+    game = Game.errand(u64(seed), with_meetings)
+    player = game.play()
+    for word, _ in player.known {
+      scenes = scenes_to(game, player, player.source(word))
+      has_moved = player.in_visits(scenes) != scenes
+      if player.can_follow(one_visit_each(scenes)) {
+        if has_moved { regrouped += 1 }
+      } else if has_moved {
+        partly_regrouped += 1
+      } else {
+        held_back += 1
+      }
+    }
+  }
+
+  expect regrouped >= 10 and partly_regrouped >= 10 and held_back >= 10
 }
 
 test "each unreachable reply is listed with all that it lacks" (seed: u64) {
