@@ -127,7 +127,44 @@ pub fn steps_to(
   trail = visits.grouped(script, progress, by_round)
   useful = useful_topics(script, trail, goal)
   learned = by_passage(script, progress, sources, useful)
-  trail.map(step => Step { passage: step.passage, learned: learned.get(step.passage) else [] })
+  steps =
+    trail.map(step => Step { passage: step.passage, learned: learned.get(step.passage) else [] })
+
+  // Each useful topic is named by the step where it's first learned.
+  prove every at, step in trail {
+    every topic in useful {
+      if progress.lessons[topic] == step { steps[at].names(topic) }
+    }
+  }
+
+  proof named_steps_can_be_followed(script, progress, trail, steps, goal)
+  steps
+}
+
+proof fn named_steps_can_be_followed(
+  script: Script,
+  progress: Progress,
+  trail: [Lesson],
+  steps: [Step],
+  goal: Goal,
+) {
+  require visits.is_in_order(script, progress, trail), rounds.is_earned(script, progress)
+  require steps.size == trail.size, steps.last() is some(last) and last.reaches(script, goal)
+  require every at, step in steps {
+    step.passage == trail[at].passage and every highlight in step.learned {
+      script.passages[step.passage].highlights.has(highlight)
+    }
+  }
+
+  require every step in trail {
+    every need in script.passages[step.passage].needs {
+      every at, source in trail {
+        if progress.lessons[need] == source { steps[at].names(need) }
+      }
+    }
+  }
+
+  claim can_be_followed(script, steps, goal)
 }
 
 // Returns the topics that the trail's steps need, in that order, and then the goal's.

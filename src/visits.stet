@@ -1,32 +1,104 @@
 // Groups a trail's steps into visits, so that the player finishes with one character before they
 // walk on to the next.
+part proofs/visits
+
 import ./rounds { Lesson, Progress }
-import ./script { CharacterId, PassageId, Script }
+import ./script { CharacterId, PassageId, Script, opening_scene }
+
+// Each step comes after those where its topics are first learned and its character is first met.
+pub spec fn is_in_order(script: Script, progress: Progress, trail: [Lesson]) -> Bool {
+  rounds.fits(script, progress)
+    and (every step in trail { step.passage < script.passages.size })
+    and every at, step in trail {
+      (every need in script.passages[step.passage].needs {
+        any earlier in 0..at { progress.lessons[need] == trail[earlier] }
+      })
+        and if script.must_meet(script.passages[step.passage]) is some(character) {
+          any earlier in 0..at { progress.meetings[character] == trail[earlier] }
+        }
+    }
+}
+
+// Returns the character that a step meets or asks.
+spec fn host(script: Script, step: Lesson) -> CharacterId? {
+  passage = try script.passages.get(step.passage)
+  match passage.origin {
+    :opening_scene => none
+    :reply(speaker) | :meeting(speaker) => speaker.character
+  }
+}
+
+// The trail never comes back to a character that it has left.
+spec fn is_together(script: Script, trail: [Lesson]) -> Bool {
+  every last in 0..trail.size {
+    every first in 0..last {
+      if host(script, trail[first]) == host(script, trail[last]) {
+        every between in first..last { host(script, trail[between]) == host(script, trail[last]) }
+      }
+    }
+  }
+}
 
 // Each character gets one visit, unless the trail would then need a topic before it's learned.
 pub fn grouped(script: Script, progress: Progress, trail: [Lesson]) -> List<Lesson> {
+  proved require rounds.is_earned(script, progress), is_in_order(script, progress, trail)
+  proved require trail.first()?.passage == opening_scene
+  claim is_in_order(script, progress, result)
+  claim is_permutation(result, trail)
+  claim result.first() == trail.first() and result.last() == trail.last()
+  claim if is_together(script, trail) { result == trail }
+  claim never panics
+
   ends = visit_ends(script, progress, trail)
-  var order = List.filled_by(trail.size, at => at)
+  order = by_visit(ends)
+  steps = order.map(at => trail[at])
+  proof reordering_keeps_order(script, progress, trail, ends, order, steps)
+  proof permutation_map(order, range_list(0, trail.size), at => trail[at])
+  steps
+}
+
+// Returns the steps' positions in their new order.
+fn by_visit(ends: [Int]) -> List<Int> {
+  claim is_sorted_by_visit(ends, result)
+  claim is_permutation(result, range_list(0, ends.size))
+  claim if never_falls(ends) { result == range_list(0, ends.size) }
+  claim never panics
+
+  var order = List.filled_by(ends.size, at => at)
   order.sort_by_int(at => ends[at])
-  order.map(at => trail[at])
+  order
 }
 
 // Returns, for each step, the position of the last step in its visit. A step waits for the visit of
 // its character's next step, unless an earlier visit needs what it teaches.
 fn visit_ends(script: Script, progress: Progress, trail: [Lesson]) -> List<Int> {
+  proved require is_in_order(script, progress, trail)
+  claim are_visits(script, progress, trail, result, 0)
+  claim never panics
+
   var ends = List.filled_by(trail.size, at => at)
   var next_visits = Map<CharacterId, Int>()
   var first_uses = Map<PassageId, Int>()  // The earliest visit that needs one of its topics.
   next_visits.reserve(trail.size)
   first_uses.reserve(trail.size)
   for at, step in reverse trail {
+    invariant are_visits(script, progress, trail, ends, at)
+    invariant every left in 0..at { ends[left] == left }
+    invariant are_next_visits(script, trail, ends, next_visits, at)
+    invariant are_first_uses(script, progress, trail, ends, first_uses, at)
+
     passage = script.passages[step.passage]
     speaker = passage.origin.speaker() else continue
     edit visit = next_visits.get_or_insert(speaker.character, at)
     if first_uses.get(step.passage) is some(use) and use < visit { visit = at }
     ends[at] = visit
 
-    for need in passage.needs {
+    for done, need in passage.needs {
+      invariant are_first_uses(script, progress, trail, ends, first_uses, at + 1)
+      invariant every each in passage.needs[..done] {
+        is_used_by(progress, first_uses, each, visit)
+      }
+
       source = progress.lessons[need] else panic("a trail's topics are known")
       edit use = first_uses.get_or_insert(source.passage, visit)
       use = min(use, visit)
