@@ -39,6 +39,33 @@ spec fn is_together(script: Script, trail: [Lesson]) -> Bool {
   }
 }
 
+// Returns the position of the last step with this one's character.
+spec fn last_with(script: Script, trail: [Lesson], step: Lesson) -> Int {
+  trail.find_last_where(each => host(script, each) == host(script, step)) else -1
+}
+
+// With the characters in the order of their last steps, no topic is needed before it's learned.
+spec fn can_visit_once(script: Script, progress: Progress, trail: [Lesson]) -> Bool {
+  rounds.fits(script, progress) and every step in trail {
+    step.passage < script.passages.size and every need in script.passages[step.passage].needs {
+      if progress.lessons[need] is some(source) and host(script, source) is not none {
+        last_with(script, trail, source) <= last_with(script, trail, step)
+      }
+    }
+  }
+}
+
+// Each character's steps come together, and the characters go in the order of their last steps.
+spec fn visits_once(script: Script, trail: [Lesson], steps: [Lesson]) -> Bool {
+  every at, step in steps {
+    every earlier in 0..at {
+      if host(script, steps[earlier]) is not none and host(script, step) is not none {
+        last_with(script, trail, steps[earlier]) <= last_with(script, trail, step)
+      }
+    }
+  }
+}
+
 // Each character gets one visit, unless the trail would then need a topic before it's learned.
 pub fn grouped(script: Script, progress: Progress, trail: [Lesson]) -> List<Lesson> {
   proved require rounds.is_earned(script, progress), is_in_order(script, progress, trail)
@@ -47,11 +74,13 @@ pub fn grouped(script: Script, progress: Progress, trail: [Lesson]) -> List<Less
   claim is_permutation(result, trail)
   claim result.first() == trail.first() and result.last() == trail.last()
   claim if is_together(script, trail) { result == trail }
+  claim if can_visit_once(script, progress, trail) { visits_once(script, trail, result) }
   claim never panics
 
   ends = visit_ends(script, progress, trail)
   order = by_visit(ends)
   steps = order.map(at => trail[at])
+  proof first_and_last_stay(ends, order)
   proof reordering_keeps_order(script, progress, trail, ends, order, steps)
   proof permutation_map(order, range_list(0, trail.size), at => trail[at])
   steps
@@ -74,6 +103,7 @@ fn by_visit(ends: [Int]) -> List<Int> {
 fn visit_ends(script: Script, progress: Progress, trail: [Lesson]) -> List<Int> {
   proved require is_in_order(script, progress, trail)
   claim are_visits(script, progress, trail, result, 0)
+  claim if can_visit_once(script, progress, trail) { are_last_visits(script, trail, result, 0) }
   claim never panics
 
   var ends = List.filled_by(trail.size, at => at)
@@ -86,6 +116,14 @@ fn visit_ends(script: Script, progress: Progress, trail: [Lesson]) -> List<Int> 
     invariant every left in 0..at { ends[left] == left }
     invariant are_next_visits(script, trail, ends, next_visits, at)
     invariant are_first_uses(script, progress, trail, ends, first_uses, at)
+    invariant if can_visit_once(script, progress, trail) {
+      are_last_visits(script, trail, ends, at)
+        and every _, visit in next_visits { visit == last_with(script, trail, trail[visit]) }
+    }
+
+    invariant if can_visit_once(script, progress, trail) {
+      force_no_return(script, trail, first_uses)
+    }
 
     passage = script.passages[step.passage]
     speaker = passage.origin.speaker() else continue
@@ -95,6 +133,10 @@ fn visit_ends(script: Script, progress: Progress, trail: [Lesson]) -> List<Int> 
 
     for done, need in passage.needs {
       invariant are_first_uses(script, progress, trail, ends, first_uses, at + 1)
+      invariant if can_visit_once(script, progress, trail) {
+        force_no_return(script, trail, first_uses)
+      }
+
       invariant every each in passage.needs[..done] {
         is_used_by(progress, first_uses, each, visit)
       }

@@ -74,6 +74,22 @@ spec fn is_used_by(
     and use <= visit
 }
 
+// From this position on, each step is in its character's last visit.
+spec fn are_last_visits(script: Script, trail: [Lesson], ends: [Int], from: Int) -> Bool {
+  ends.size == trail.size and from >= 0 and every at in from..trail.size {
+    host(script, trail[at]) is none or ends[at] == last_with(script, trail, trail[at])
+  }
+}
+
+// No step is needed before its character's last visit.
+spec fn force_no_return(script: Script, trail: [Lesson], first_uses: Map<PassageId, Int>) -> Bool {
+  every step in trail {
+    if host(script, step) is not none and first_uses.get(step.passage) is some(use) {
+      last_with(script, trail, step) <= use
+    }
+  }
+}
+
 spec fn never_falls(ends: [Int]) -> Bool {
   every later in 0..ends.size {
     every at in 0..later { ends[at] <= ends[later] }
@@ -91,6 +107,14 @@ spec fn is_sorted_by_visit(ends: [Int], order: [Int]) -> Bool {
           or (ends[order[earlier]] == ends[order[later]] and order[earlier] < order[later])
       }
     }
+}
+
+proof fn first_and_last_stay(ends: [Int], order: [Int]) {
+  require is_sorted_by_visit(ends, order), ends.first() == 0
+  require every at, end in ends { at <= end < ends.size }
+  claim order[0] == 0 and order[order.size - 1] == order.size - 1
+
+  prove order.has(0) and order.has(order.size - 1)
 }
 
 proof fn reordering_keeps_order(
