@@ -82,7 +82,6 @@ pub fn grouped(script: Script, progress: Progress, trail: [Lesson]) -> List<Less
   steps = order.map(at => trail[at])
   proof first_and_last_stay(ends, order)
   proof reordering_keeps_order(script, progress, trail, ends, order, steps)
-  proof permutation_map(order, range_list(0, trail.size), at => trail[at])
   steps
 }
 

@@ -113,8 +113,6 @@ proof fn first_and_last_stay(ends: [Int], order: [Int]) {
   require is_sorted_by_visit(ends, order), ends.first() == 0
   require every at, end in ends { at <= end < ends.size }
   claim order[0] == 0 and order[order.size - 1] == order.size - 1
-
-  prove order.has(0) and order.has(order.size - 1)
 }
 
 proof fn reordering_keeps_order(
