@@ -48,6 +48,23 @@ grep -qxF 'UNREACHABLE REPLIES (20458)' out
 grep -qxF '    VECINA 2 has no meeting' out
 grep -qxF '    VECINA 500 has only unreachable meetings, first on line 2' out
 
+# 500 characters who can all be met at once, and a trail that has to come back to the first.
+awk 'BEGIN {
+  print "Mira el [tema 1]."
+  for (who = 1; who <= 500; who++)
+    printf ">> Vecina %d\n> Vecina %d: tema %d\nBusca el [tema %d].\n", who, who, who, who + 1
+  print "> Vecina 1: tema 501\nAbre la [cueva]."
+}' > village.txt
+"$PROGRAM" village.txt > out
+awk 'BEGIN {
+  print "  cueva (round 502)\n    1. Watch the opening scene: learn tema 1 (line 1)"
+  for (who = 1; who <= 500; who++)
+    printf "    %d. Meet Vecina %d\n    %d. Ask Vecina %d about tema %d: learn tema %d (line %d)\n",
+      2 * who, who, 2 * who + 1, who, who, who + 1, 3 * who + 1
+  print "    1002. Ask Vecina 1 about tema 501: learn cueva (line 1503)\n"
+}' > expected
+sed -n '/^  cueva /,/^$/p' out | cmp - expected
+
 # One very long line.
 code=0
 awk 'BEGIN { for (i = 0; i < 200000; i++) printf "[ñ" }' | "$PROGRAM" - > out || code=$?
