@@ -120,6 +120,27 @@ MEETING TRAILS (2)
     4. Meet La Pincoya, knowing cueva
 ```
 
+## The order of a trail's steps
+
+A trail starts with the opening scene. After it, the steps that meet or ask the same character come
+together, by round and then by line, however the name is spelled. The characters go in the order of
+their last steps, again by round and then by line. A step that teaches several topics lists them in
+the order that the trail first needs them.
+
+A trail always has to work, though. If someone who comes earlier needs a topic from one of a
+character's steps, that step goes ahead of them, and the trail comes back to the character later.
+Here Lucho needs Rosa's `llave`, and Rosa then needs his `remo`:
+
+```text
+  cueva (round 4)
+    1. Watch the opening scene: learn faro (line 1)
+    2. Meet Rosa
+    3. Ask Rosa about faro: learn llave (line 5)
+    4. Meet Lucho
+    5. Ask Lucho about llave: learn remo (line 7)
+    6. Ask Rosa about remo: learn cueva (line 9)
+```
+
 ## What's proved and what's tested
 
 Proved, for any script whose lines have been sorted into headings, comments and dialogue:
@@ -142,6 +163,9 @@ Proved, for any script whose lines have been sorted into headings, comments and 
   earlier ones name, and in a script with meetings, asks only a character whom an earlier one meets.
   The last step names the topic or meets the character. Each topic that a step names is highlighted
   in that step's passage, with that wording and on that line. Working out those steps can't crash.
+- Grouping a trail by character only reorders its steps, and leaves the first and the last in place.
+  It changes nothing if they're already together. Each character gets one visit, in the order of
+  their last steps, unless a topic would then be needed before the step that teaches it.
 
 The sorting is proved to keep every line in its place, and to refuse a script only for a line that
 is refused by itself. Otherwise, these proofs are about runs that finish without a crash.
@@ -159,12 +183,14 @@ Also only tested:
 - Turning the results into the report's text, and the exit codes. That includes the spelling that's
   printed for a topic or a character, the order of each list, which of two equally early replies or
   meetings a trail takes, and why one is unreachable.
+- That the trail that's printed is the grouped one, and names just the topics that it uses.
+- The order of one character's steps, and how far a trail is grouped if it has to come back.
 - Finding forgotten highlights.
 - That the program finishes, and that the rest of it doesn't crash.
 
 The tests draw games with and without meetings, with several spellings of each topic and character,
 replies of several lines that need up to five topics, and good and broken marks on the same line.
 Each section of their reports is compared with a slow model's, and a simulated player follows each
-printed trail to the letter. Jumbles of brackets, bars and backslashes are compared with a slow
-reader. Every invisible character is tried at a line's ends and inside a name. test/large.sh runs
-the built program on large scripts.
+printed trail to the letter. The trails are also tried on games that cross between four characters.
+Jumbles of brackets, bars and backslashes are compared with a slow reader. Every invisible character
+is tried at a line's ends and inside a name. test/large.sh runs the built program on large scripts.
