@@ -143,48 +143,58 @@ Here Lucho needs Rosa's `llave`, and Rosa then needs his `remo`:
 
 ## What's proved and what's tested
 
-Proved, for any script whose lines have been sorted into headings, comments and dialogue:
-- Each heading makes one reply or one meeting, as it says, which has its character and needs exactly
-  the topics that it names. Every reply needs a topic. Only the opening scene is heard in round 0.
-- Every highlight comes from an unescaped `[` whose next unescaped bracket on that line is a `]`. It
-  has that mark's wording, topic and line, and belongs to the passage that it's written in. No
-  well-formed mark is missed.
-- So an unclosed highlight unlocks nothing. It stays in its passage's ordinary text, and it's listed
-  with its line and column. Every other broken mark is listed too, and nothing else is.
+These rules are proved for every run that finishes without a crash. They're about what the program
+works out. Printing it is only tested.
+
+Reading the script:
+- No line is lost or moved. A script is refused only if one of its lines is bad in itself.
+- Each heading makes one reply or one meeting, with that character and exactly those topics. Every
+  reply needs a topic.
+- A highlight runs from a `[` to a `]` on one line of dialogue, with no bracket in between. Escaped
+  brackets don't count. No highlight is missed or made up. Each has the right wording, topic and
+  line, and belongs to the scene, reply or meeting that it's written in.
+- An unclosed highlight in dialogue unlocks nothing, and stays ordinary text. It's listed with its
+  line and column, as is every other broken highlight. Nothing else is listed as broken.
+
+Playing it:
+- Only the opening scene is heard in round 0.
 - A topic becomes known only through a highlight in the opening scene, or in a reply or a meeting
   whose own topics were all learned in earlier rounds.
-- In a script with any meeting, no reply is heard, and so nothing is learned from it, unless one of
-  its character's meetings was heard in an earlier round.
-- Nothing reachable is missed. Every highlight that's heard is learned, and every reply or meeting
-  is heard in the first round after the player has all that it needs. No order of play gets to one
-  that the rounds leave unheard. The report is only ever given such a finished game.
-- Every known topic and every character who's met has a trail, which starts at the opening scene.
-  It works for a player who picks up only the topics that its steps name: each step needs only what
-  earlier ones name, and in a script with meetings, asks only a character whom an earlier one meets.
-  The last step names the topic or meets the character. Each topic that a step names is highlighted
-  in that step's passage, with that wording and on that line. Working out those steps can't crash.
-- Grouping a trail by character only reorders its steps, and leaves the first and the last in place.
-  It changes nothing if they're already together. Each character gets one visit, in the order of
-  their last steps, unless a topic would then be needed before the step that teaches it.
+- In a script with meetings, a reply is heard only if its character was met in an earlier round.
+- Every reply or meeting is heard in the first round after the player has all that it needs, and all
+  its highlights are learned.
+- The game is played to the end. No order of play gets to a reply or a meeting that's called
+  unreachable.
 
-The sorting is proved to keep every line in its place, and to refuse a script only for a line that
-is refused by itself. Otherwise, these proofs are about runs that finish without a crash.
+Trails:
+- Every known topic and every character who's met has a trail. It starts at the opening scene, and
+  its last step teaches that topic or meets that character.
+- A trail works in order, even for a player who learns only the topics that its steps name. In a
+  script with meetings, it meets each character before it asks them.
+- Each topic that a step names is highlighted in that scene, reply or meeting, with that wording and
+  on that line.
+- Grouping a trail by character only reorders its steps. The first and the last stay in place, and
+  steps that are already all together by character keep their order.
+- Grouping gives each character one visit, in the order of their last steps, if the whole trail
+  works that way.
+- Choosing and grouping a trail's steps can't crash.
 
-The proofs take these small rules as the code has them, so they're only tested:
-- Whether one line is a reply's heading, a meeting's, a comment, dialogue or refused, and how a
+The proofs rely on these small rules, which are only tested:
+- Whether a line is a reply's heading, a meeting's heading, a comment, dialogue or bad, and how a
   heading splits into a character and topics (`lines.classify`).
-- How the inside of a mark splits at `|`, and when it's blank or has too many (`dialogue.mark_at`
-  and `Mark.fault`).
-- Which spellings are the same topic or character, and how a name or a wording is tidied
+- How a highlight splits at `|`, and when it counts as blank or as having too many `|`
+  (`dialogue.mark_at` and `Mark.fault`).
+- Which spellings are the same topic or character, and how spaces are tidied in a name or a wording
   (`script.topic_key` and `single_spaced`).
-- Which characters are invisible, and so ignored by all three of those (`visible`).
+- Which characters are invisible, and so ignored by the three rules above (`visible`).
 
 Also only tested:
-- Turning the results into the report's text, and the exit codes. That includes the spelling that's
-  printed for a topic or a character, the order of each list, which of two equally early replies or
-  meetings a trail takes, and why one is unreachable.
-- That the trail that's printed is the grouped one, and names just the topics that it uses.
-- The order of one character's steps, and how far a trail is grouped if it has to come back.
+- The report's text and the exit codes. That includes how names are spelled, the order of each list,
+  and the reason given for an unreachable reply or meeting.
+- Which of two equally early replies or meetings a trail takes, that it takes none twice, and that
+  it names only the topics that it uses.
+- That the trail that's printed is the grouped one, and the order of one character's steps in it.
+- How a trail is grouped if it has to come back to anyone. It's still proved to work.
 - Finding forgotten highlights.
 - That the program finishes, and that the rest of it doesn't crash.
 
