@@ -42,3 +42,56 @@ scripts, ` / ` stands for a line break.
 6. **A huge script can take longer than README.md's 30 s.** One with 20,000 topics and replies and
    200 characters to meet, where each reply mentions a random topic, took about 100 s, against 1 s
    without the mentions. With 5,000 of each it took 3 s, so a real game is unlikely to notice.
+
+## 2027-01-08, a second look, mostly at forgotten highlights
+**One small bug found.** It's in the advice, and leaves the trails and the exit code right. What I
+tried, all on the built program:
+- 20,000 random scripts whose names and wordings have several words, overlap and hold punctuation,
+  against a model that plays every order. All 104,762 mentions matched. I added 35,666 of the
+  advised highlights, one at a time, and each cleared its advice.
+- The same scripts on the program from before trails were grouped (3bdafe3). Every trail has the
+  same steps and the same last one, and the other sections and the exit code are the same. Ten large
+  scripts, with up to 100,000 replies or a report of 230 MB, took at most a third longer.
+- 139,414 Unicode characters inside a name, mentioned as written, in each case, and composed and
+  decomposed. Every mention was found, but for the Turkish `ı` written as `I`.
+- Markup, stage directions and notes in dialogue, and names that differ only in punctuation.
+- Bad arguments, odd file names, an empty file, a folder, slow pipes, and closed input and output.
+
+In the scripts below, ` / ` stands for a line break.
+
+### Bug: a mention goes to the wrong topic if two names differ only in a space beside punctuation
+```text
+[faro] y el [Sr.Pérez]
+> Rosa: faro
+Habla con el Sr. Pérez.
+> Lucho: Sr. Pérez
+Hola.
+```
+- **Right answer:** `line 3: write [Sr. Pérez]? The player never learns it`. The program takes these
+  as two topics, and says `Sr. Pérez is never highlighted`. Line 3 has exactly that name, which is
+  neither the other topic's name nor a wording of it, so rule 5 in NOTES.md applies.
+- **What it did:** `PROBABLY FORGOTTEN HIGHLIGHTS (0)`. With `[Sr Pérez]` on line 1, it gives the
+  right advice. It also misses the mention where `[Sr. Pérez]` is highlighted in someone else's
+  reply, and then exits with 0.
+- **It can give wrong advice too.** `[faro] / > Rosa: faro / Es del [Sr.Pérez]. / > Lucho: faro /
+  Busca al Sr. Pérez. / > Pincoya: Sr. Pérez / Hola.` gets
+  `line 5: write [Sr. Pérez|Sr.Pérez]? The player may not know it yet`. Following that leaves
+  Pincoya's reply unreachable, while `[Sr. Pérez]` mends it. With her reply moved to the top, the
+  advice is right.
+
+### For the owner to decide
+The six gaps above still stand. These are new, and the worst is first.
+
+1. **A mistaken highlight becomes a topic, with a trail in the hint book, no warning and exit code
+   0.** That goes for a typo (`[yave]`) or swapped halves (`[farero|mi compadre]`), if the right
+   topic is highlighted somewhere else. It also goes for `[ríe]`, `[...]` and `[b]Hola[/b]`. Should
+   the report list the topics that no heading needs?
+2. **A note at the end of a line is dialogue.** `[faro] / > Rosa: faro / Hola. # TODO dar la [llave]
+   / > Lucho: llave` prints `Ask Rosa about faro: learn llave` and exits with 0. Commenting out a
+   heading alone likewise gives its highlights to the reply above. Should ` #` get a warning?
+3. **A mention that overlaps a highlight isn't pointed out.** `Toma la [llave] de oro. /
+   > Rosa: llave de oro` gets no advice, though the bracket closed too soon. If `oro` is a topic
+   too, the advice is `[oro]`. Nor is `bote` a mention in `[el dueño del bote|Lucho]`.
+4. **Trails print what the player shouldn't see.** `[sala \#1]` keeps its backslash. A pasted
+   direction mark (U+200E) is ignored when names are compared, but is printed as U+FFFD wherever the
+   topic is named. Advice that shows one, if copied into the script, makes a different topic.
