@@ -700,6 +700,42 @@ test "a meeting with a colon and no topic is refused with its line" with scenari
   })
 }
 
+// The script gets no report, and each of these lines is named with this message.
+fn expect_refusal(script: Str, lines: [Int], message: Str) {
+  stderr = lines.map(line => "keyword-trail: line {line}: {message}\n").join("")
+  with_tool(() => {
+    expect run_command("-", input: script) == CommandResult { exit_code: 2, stderr }
+  })
+}
+
+const lost_heading = "this reads like a heading, so start a new line with > for it; "
+  + "if it's dialogue, end it with a full stop"
+
+test "a heading that has lost its > is refused with its line" with scenarios {
+  input = """
+    [faro] y [tesoro]
+    > Rosa: faro
+    Hola.
+    Lucho: tesoro
+    Toma la [llave].
+    > Lucho: llave
+    Es tuya.
+    """
+  expect_refusal(input, [4], lost_heading)
+}
+
+test "a heading that's joined to a line of dialogue is refused with its line" with scenarios {
+  input = """
+    [faro] y [niebla]
+    >> Rosa
+    >> Don Lucho
+    > Rosa: faro
+    Hola.> DON LUCHO: niebla + faro
+    Toma la [llave].
+    """
+  expect_refusal(input, [5], lost_heading)
+}
+
 test "an escaped >> starts no meeting" with scenarios {
   input = "Hay un [faro].\n> Rosa: faro\n\\>> Lucho: dice el letrero del [bote].\n"
   expected = """
