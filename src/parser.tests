@@ -1,5 +1,5 @@
 import random
-import ./games { Game }
+import ./games { Game, Scene }
 import ./lines { BadLine, BadScript }
 import ./rounds
 import ./script { Passage }
@@ -77,6 +77,48 @@ test "two lines of a game that meet at any seam but LF are never read as one" (s
       expect refused == [at]
     }
   }
+}
+
+fn refused_lines(text: Str) -> List<Int> {
+  _ = parse(text) catch bad { return bad.lines.map(each => each.line) }
+  []
+}
+
+// What stands before and after a heading's character and topics, once it's a line of dialogue.
+table Loss      | before: Str        | after: Str | reads_as_heading: Bool {
+  dropped       | ""                 | ""         | true
+  joined        | "Hola.>"           | ""         | true
+  after_others  | `Ojo: \> a > b.>>` | "\u{200b}" | true
+  escaped       | `\>`               | ""         | false
+  escaped_later | `a > b \>`         | ""         | false
+  sentence      | ""                 | "."        | false
+  more_topics   | ""                 | " + otro"  | false
+  stranger      | "Otra "            | ""         | false
+}
+
+test "headings that become dialogue are refused just if the script knows their names" (seed: u64) {
+  game = Game(seed, with_meetings: each(false, true))
+  var rng = random.new(seed), lines = game.text.lines().map(line => "{line}")
+  var intact = List<Scene>(), suspects = List<Scene>()
+  for scene in game.scenes[1..] {
+    if rng.chance(0.6) {
+      intact.push(scene)
+      continue
+    }
+
+    loss = Loss.all[rng.below(Loss.all.size)]
+    (_, some(names)) = lines[scene.line - 1].cut_last('>') else panic("this is a heading")
+    lines[scene.line - 1] = "{loss.before}{names}{loss.after}"
+    if loss.reads_as_heading and not scene.needs.is_empty() { suspects.push(scene) }
+  }
+
+  topics = game.scenes.flat_map(scene => scene.marks.map(mark => mark.topic))
+    + intact.flat_map(scene => scene.needs)
+  lost = suspects.filter(
+    scene => intact.any(other => other.character == scene.character)
+      and scene.needs.all(need => topics.has(need))
+  )
+  expect refused_lines(lines.join(each("\n", "\r\n"))) == lost.map(scene => scene.line)
 }
 
 test "an unclosed highlight isn't closed by a later line" {
