@@ -23,11 +23,14 @@ their order.
    teaches the same topics, and the first and the last stay where they are.
 8. A trail whose steps are already together by character, when they go by round and then by line,
    keeps that order.
+9. A script is refused only for a fault that README.md or the first rule below names.
 
 ## Other rules
 - A script gets no report if it has a malformed heading or invalid UTF-8, or if a line has another
   kind of line break (CR, VT, FF, U+0085, U+2028 or U+2029) or a byte order mark in its middle. Each
   such line is named on standard error.
+- A lost heading is looked for in the opening scene too, and a meeting's heading names its character
+  as a reply's does. A malformed one names nobody. `Rosa: faro.` is refused if `faro.` is a topic.
 - A byte order mark at the start of any line is ignored, so files can be joined into one script, if
   each ends with a line break.
 - Invisible characters, such as a zero-width space or a control code, are ignored at a line's ends,

@@ -48,6 +48,11 @@ Espéralo allí a medianoche.
 Case, extra spaces and invisible characters don't matter in a topic or in a character's name. Accents
 do: `papa` isn't `papá`.
 
+A script is refused, with exit code 2 and each bad line named, if a heading is malformed or has been
+lost. That's when a line of dialogue, or what follows its last unescaped `>`, reads like
+`Lucho: tesoro`, some heading names that character, and each of those topics is highlighted or needed
+somewhere. `Rosa: faro.` and `\> Rosa: faro` stay dialogue.
+
 ## Reading the report
 
 ```text

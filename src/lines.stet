@@ -13,40 +13,30 @@ pub table LineFault | message: Str {
   blank_topic       | "the heading is missing a topic"
   mark_in_heading   | "a heading's topics are written without [, ] or |"
   mark_in_character | "a heading's character is written without [ or ]"
+  lost_heading      | "this reads like a heading: put it on its own line after >, or else end it with a full stop"
 }
-
-// Lines count from 1.
-pub data BadLine { line: Int, fault: LineFault }
-pub data BadScript { lines: List<BadLine> }
 
 // `>` starts a reply, and `>>` a meeting. Only a meeting may name no topic.
 pub data Heading { is_meeting: Bool, character: Str, names: List<Str> }
-pub type Line = heading(Heading) | comment | dialogue(Str)
+pub type Line = heading(Heading) | comment | dialogue(Str) | bad(LineFault)
 
 pub fn split(input: [u8]) -> List<Line> {
-  // No line is lost or moved, and a script is only refused for a bad one.
+  // No line is lost or moved.
   spec parts = input.parts('\n')
-  claim fails == any bytes in parts { classify(bytes) fails _ }
-  claim if succeeds {
-    result.size == parts.size and every index, line in result { classify(parts[index]) == line }
-  }
+  claim result.size == parts.size and every index, line in result { is_read_as(parts[index], line) }
 
-  var lines = List<Line>(), bad_lines = List<BadLine>()
+  var lines = List<Line>()
   for index, bytes in input.split('\n').list() {
-    invariant if bad_lines.is_empty() {
-      lines.size == index and every done, line in lines { classify(parts[done]) == line }
-    }
+    invariant lines.size == index and every done, line in lines { is_read_as(parts[done], line) }
 
-    line = classify(bytes) catch fault {
-      bad_lines.push(BadLine { line: index + 1, fault })
-      continue
-    }
-
-    lines.push(line)
+    lines.push(classify(bytes) catch fault { :bad(fault) })
   }
 
-  if not bad_lines.is_empty() { fail BadScript { lines: bad_lines } }
   lines
+}
+
+spec fn is_read_as(bytes: [u8], line: Line) -> Bool {
+  if line is :bad(_) { classify(bytes) fails _ } else { classify(bytes) returns it and it == line }
 }
 
 pub fn classify(bytes: [u8]) -> Line {
@@ -69,6 +59,16 @@ fn seam_fault(char: Char) -> LineFault? {
     '\u{feff}' => :joined
     else => none
   }
+}
+
+// Returns the heading that a line of dialogue would be, had it lost its `>` or its line break.
+pub fn heading_in(dialogue: Str) -> Heading? {
+  var start = 0
+  for at, byte in dialogue.bytes {
+    if byte == '>' and not visible.is_escaped(dialogue, at) { start = at + 1 }
+  }
+
+  read_heading(dialogue[start..]) catch _ { none }
 }
 
 // The text is what follows the first `>`.

@@ -708,8 +708,8 @@ fn expect_refusal(script: Str, lines: [Int], message: Str) {
   })
 }
 
-const lost_heading = "this reads like a heading, so start a new line with > for it; "
-  + "if it's dialogue, end it with a full stop"
+const lost_heading =
+  "this reads like a heading: put it on its own line after >, or else end it with a full stop"
 
 test "a heading that has lost its > is refused with its line" with scenarios {
   input = """

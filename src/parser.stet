@@ -5,6 +5,7 @@ import ./brackets { Pair }
 import ./dialogue { Fault, MarkFault, Span, mark_at }
 import ./faithful
 import ./lines { Heading, Line }
+import ./refusals { BadScript }
 import ./script { Highlight, Origin, PassageId, Script, Speaker, TopicId, single_spaced }
 
 // Lines and columns count from 1, and columns count characters.
@@ -21,12 +22,21 @@ pub data Parsed {
 
 pub fn parse(input: [u8]) -> Parsed {
   // Only a bad line gets a script refused, and otherwise the result says just what its lines say.
-  claim fails == (lines.split(input) fails _)
-  claim if succeeds {
-    lines.split(input) returns all and faithful.is_read_up_to(all, all.size, result)
-  }
+  spec split = lines.split(input)
+  claim fails == any line in split { refusals.fault_of(line, read(split).script) is not none }
+  claim if succeeds { faithful.is_read_up_to(split, split.size, result) }
 
   all = lines.split(input)
+  parsed = read(all)
+  bad = refusals.bad_lines(all, parsed.script)
+  if not bad.is_empty() { fail BadScript { lines: bad } }
+  parsed
+}
+
+// Bad lines are skipped, so that one doesn't hide the faults that take the whole script to find.
+fn read(all: [Line]) -> Parsed {
+  claim faithful.is_read_up_to(all, all.size, result)
+
   var parsed = Parsed { script: Script() }
   for index, line in all {
     // Each `after_` lemma carries its part of this past the line.
@@ -49,7 +59,7 @@ pub fn parse(input: [u8]) -> Parsed {
         proof after_plain(all, index, text, before.plain_texts, plain)
         parsed.plain_texts.append(plain)
       }
-      :comment => {}
+      :comment | :bad(_) => {}
     }
   }
 

@@ -1,6 +1,6 @@
 import random
 import ./games { Game, Scene }
-import ./lines { BadLine, BadScript }
+import ./refusals { BadLine }
 import ./rounds
 import ./script { Passage }
 

@@ -124,6 +124,12 @@ pub spec fn Script.keeps_names_of(self, earlier: Script) -> Bool {
     }
 }
 
+pub fn Script.find_topic(self, name: Str) -> TopicId? { @topic_by_key.get(topic_key(name)) }
+
+pub fn Script.find_character(self, name: Str) -> CharacterId? {
+  @character_by_key.get(topic_key(name))
+}
+
 // Returns the topic with this name, and adds it if it's new.
 pub fn Script.topic_named(edit self, name: Str) -> TopicId {
   claim @is_named(result, name) and @keeps_names_of(old self)

@@ -14,6 +14,12 @@ pub fn trim(text: Str) -> Str {
 
 pub fn is_blank(text: Str) -> Bool { trim(text).is_empty() }
 
+// Whether a writer sees a backslash just before this position.
+pub fn is_escaped(text: Str, at: Size) -> Bool {
+  (before, _) = unicode.split_suffix_where(text[..at], is_invisible)
+  before.ends_with("\\")
+}
+
 // Returns the text without its invisible characters, and with `\#` and `\>` as `#` and `>`.
 // Brackets keep their backslash, since a name has only that way to write them.
 pub fn as_read(text: Str) -> Text {
