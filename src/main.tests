@@ -736,6 +736,50 @@ test "a heading that's joined to a line of dialogue is refused with its line" wi
   expect_refusal(input, [5], lost_heading)
 }
 
+const mark_in_note =
+  `a [ in a note would count as dialogue: put the note on its own line, or else write \#`
+
+test "a note that holds a highlight is refused with its line" with scenarios {
+  input = """
+    [faro]
+    > Rosa: faro
+    Hola. # TODO dar la [llave]
+    > Lucho: llave
+    """
+  expect_refusal(input, [3], mark_in_note)
+}
+
+test "what only resembles a heading or a note stays dialogue" with scenarios {
+  input = """
+    [faro]
+    > Rosa: faro
+    Rosa: faro.
+    Letrero: faro
+    \\> Rosa: faro
+    En la sala #1 hay una [llave]. # revisar
+    Marca \\# y pide el [remo].
+    """
+  expected = """
+    HINT TRAILS (3)
+      faro (round 0)
+        1. Watch the opening scene: learn faro (line 1)
+      llave (round 1)
+        1. Watch the opening scene: learn faro (line 1)
+        2. Ask Rosa about faro: learn llave (line 6)
+      remo (round 1)
+        1. Watch the opening scene: learn faro (line 1)
+        2. Ask Rosa about faro: learn remo (line 7)
+
+    UNREACHABLE REPLIES (0)
+
+    BROKEN HIGHLIGHTS (0)
+
+    PROBABLY FORGOTTEN HIGHLIGHTS (0)
+
+    """
+  expect_report(input, 0, expected)
+}
+
 test "an escaped >> starts no meeting" with scenarios {
   input = "Hay un [faro].\n> Rosa: faro\n\\>> Lucho: dice el letrero del [bote].\n"
   expected = """
