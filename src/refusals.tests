@@ -26,3 +26,44 @@ test "a lost heading is named along with the malformed ones, which name nobody" 
   expect refused("X: a\n> Y:\n> X: a\nY: a\nX: a")
     == [(1, :lost_heading), (2, :blank_topic), (5, :lost_heading)]
 }
+
+table Scrap | text: Str {
+  note      | " #"
+  hash      | "#"
+  space     | "\u{a0}"
+  backslash | "\\"
+  open      | "["
+  highlight | "[a]"
+  digit     | "7"
+  numeral   | "\u{667}"
+  unseen    | "\u{200b}"
+}
+
+// Tries every # against every [. An invisible character only counts between a \ and a bracket.
+fn has_bracket_in_note(line: Str) -> Bool {
+  chars = line.char_list()
+  for open, char in chars {
+    if char != '[' or chars[open - 1] == '\\' { continue }
+    seen = chars[..=open].filter(each => each != '\u{200b}')
+    for at in 1..seen.size {
+      if seen[at] == '#' and seen[at - 1].is_space() and seen[at + 1] is not '0'..='9' {
+        return true
+      }
+    }
+  }
+
+  false
+}
+
+fn check_note(scraps: [Scrap]) {
+  line = "Hola." + scraps.map(scrap => scrap.text).join("")
+  expect refused(line).map(each => each.0) == if has_bracket_in_note(line) { [1] } else { [] }
+}
+
+test "every short line is refused just if it has a [ in a note" {
+  var scraps = List<Scrap>()
+  for _ in 0..each(0..=4) { scraps.push(each(Scrap.all)) }
+  check_note(scraps)
+}
+
+test "any line is refused just if it has a [ in a note" (scraps: List<Scrap>) { check_note(scraps) }
