@@ -31,10 +31,13 @@ their order.
   such line is named on standard error.
 - A lost heading is looked for in the opening scene too, and a meeting's heading names its character
   as a reply's does. A malformed one names nobody. `Rosa: faro.` is refused if `faro.` is a topic.
+- A line is named once, as a lost heading if it also has a `[` in a note. The highlights on such a
+  line still count as the script's topics when lost headings are looked for.
 - A byte order mark at the start of any line is ignored, so files can be joined into one script, if
   each ends with a line break.
 - Invisible characters, such as a zero-width space or a control code, are ignored at a line's ends,
-  and when names are compared or searched for. A mark that holds nothing else is blank.
+  beside a `#` or a `>`, and when names are compared or searched for. A mark that holds nothing else
+  is blank.
 - A stray `]`, a highlight with a blank wording or topic, and one with two `|` are reported and stay
   ordinary text, like an unclosed one. In `[a [b]`, only `b` is highlighted.
 - A backslash can't itself be escaped, and doesn't escape `|`. A heading can't name a topic that has

@@ -48,10 +48,13 @@ Espéralo allí a medianoche.
 Case, extra spaces and invisible characters don't matter in a topic or in a character's name. Accents
 do: `papa` isn't `papá`.
 
-A script is refused, with exit code 2 and each bad line named, if a heading is malformed or has been
-lost. That's when a line of dialogue, or what follows its last unescaped `>`, reads like
-`Lucho: tesoro`, some heading names that character, and each of those topics is highlighted or needed
-somewhere. `Rosa: faro.` and `\> Rosa: faro` stay dialogue.
+A script with a malformed heading is refused, with exit code 2 and each bad line named. So is one with
+either of these slips, which could give a false trail:
+- **A lost heading.** A line of dialogue, or what follows its last unescaped `>`, reads like
+  `Lucho: tesoro`, some heading names that character, and each of those topics is highlighted or
+  needed somewhere. `Rosa: faro.` and `\> Rosa: faro` stay dialogue.
+- **A `[` in a note,** as in `Hola. # TODO dar la [llave]`. A note starts at a `#` that follows
+  whitespace and isn't followed by a digit 0–9. Put it on its own line, or write `\#` for dialogue.
 
 ## Reading the report
 

@@ -159,7 +159,7 @@ fn Writer.add_heading(edit self, is_meeting: Bool) -> Scene {
 fn Writer.add_scene(edit self, take scene: Scene) {
   for _ in 0..@pick([0, 1, 1, 2, 2, 3, 3, 4]) {
     @line += 1
-    var text: Text = @pick(["", "", "", "\t—¡Ñó! > # ", `\> `, `\# `])
+    var text: Text = @pick(["", "", "", "\t—¡Ñó! > #1 ", `\> `, `\# `])
     if @rng.chance(0.1) {
       text = "{@spaced("#")}[{@phrase(Word.all).spelled}] [{@phrase(Word.all).spelled}"
     } else {

@@ -14,6 +14,7 @@ pub table LineFault | message: Str {
   mark_in_heading   | "a heading's topics are written without [, ] or |"
   mark_in_character | "a heading's character is written without [ or ]"
   lost_heading      | "this reads like a heading: put it on its own line after >, or else end it with a full stop"
+  mark_in_note      | `a [ in a note would count as dialogue: put the note on its own line, or else write \#`
 }
 
 // `>` starts a reply, and `>>` a meeting. Only a meeting may name no topic.
@@ -65,10 +66,25 @@ fn seam_fault(char: Char) -> LineFault? {
 pub fn heading_in(dialogue: Str) -> Heading? {
   var start = 0
   for at, byte in dialogue.bytes {
-    if byte == '>' and not visible.is_escaped(dialogue, at) { start = at + 1 }
+    if byte == '>' and visible.last_char(dialogue[..at]) != '\\' { start = at + 1 }
   }
 
   read_heading(dialogue[start..]) catch _ { none }
+}
+
+// Returns the end of a line of dialogue from where a writer may have meant a note to start, which
+// is a `#` after whitespace. One that's before a digit is a number sign.
+pub fn note_in(dialogue: Str) -> Str? {
+  for at, byte in dialogue.bytes {
+    if byte != '#' { continue }
+    if visible.last_char(dialogue[..at]) is some(before)
+        and before.is_space()
+        and visible.first_char(dialogue[at + 1..]) is not some('0'..='9') {
+      return dialogue[at..]
+    }
+  }
+
+  none
 }
 
 // The text is what follows the first `>`.

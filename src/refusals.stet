@@ -22,6 +22,7 @@ pub fn fault_of(line: Line, script: Script) -> LineFault? {
   match line {
     :bad(fault) => fault
     :dialogue(text) if is_lost_heading(text, script) => :lost_heading
+    :dialogue(text) if has_mark_in_note(text) => :mark_in_note
     :dialogue(_) | :heading(_) | :comment => none
   }
 }
@@ -31,4 +32,9 @@ fn is_lost_heading(text: Str, script: Script) -> Bool {
   heading = lines.heading_in(text) else return false
   script.find_character(heading.character) is not none
     and heading.names.all(name => script.find_topic(name) is not none)
+}
+
+fn has_mark_in_note(text: Str) -> Bool {
+  note = lines.note_in(text) else return false
+  note.count("[") > note.count(`\[`)
 }

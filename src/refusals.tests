@@ -27,6 +27,11 @@ test "a lost heading is named along with the malformed ones, which name nobody" 
     == [(1, :lost_heading), (2, :blank_topic), (5, :lost_heading)]
 }
 
+test "a line with a note still has its highlights, and is named once" {
+  expect refused("> X: b\nX: a\n[a] # [c]\n# [c] # [c]\n[c] # [c] > X: a\n> X: a # b")
+    == [(2, :lost_heading), (3, :mark_in_note), (5, :lost_heading)]
+}
+
 table Scrap | text: Str {
   note      | " #"
   hash      | "#"
@@ -57,7 +62,7 @@ fn has_bracket_in_note(line: Str) -> Bool {
 
 fn check_note(scraps: [Scrap]) {
   line = "Hola." + scraps.map(scrap => scrap.text).join("")
-  expect refused(line).map(each => each.0) == if has_bracket_in_note(line) { [1] } else { [] }
+  expect refused(line) == if has_bracket_in_note(line) { [(1, :mark_in_note)] } else { [] }
 }
 
 test "every short line is refused just if it has a [ in a note" {

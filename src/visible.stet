@@ -14,10 +14,12 @@ pub fn trim(text: Str) -> Str {
 
 pub fn is_blank(text: Str) -> Bool { trim(text).is_empty() }
 
-// Whether a writer sees a backslash just before this position.
-pub fn is_escaped(text: Str, at: Size) -> Bool {
-  (before, _) = unicode.split_suffix_where(text[..at], is_invisible)
-  before.ends_with("\\")
+// These two skip invisible characters, but not whitespace.
+pub fn first_char(text: Str) -> Char? { text.chars.first_where(char => not is_invisible(char)) }
+
+pub fn last_char(text: Str) -> Char? {
+  var shown = unicode.split_suffix_where(text, is_invisible).0
+  shown.next_back()
 }
 
 // Returns the text without its invisible characters, and with `\#` and `\>` as `#` and `>`.
