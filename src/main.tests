@@ -654,6 +654,37 @@ test "a trail that wouldn't work with one visit each comes back to a character" 
   })
 }
 
+test "advice names the topic that a mention is spelled as" with scenarios {
+  input = """
+    [faro]
+    > Rosa: faro
+    Es del [Sr.Pérez].
+    > Lucho: faro
+    Busca al Sr. Pérez.
+    > Pincoya: Sr. Pérez
+    Hola.
+    """
+  expected = """
+    HINT TRAILS (2)
+      faro (round 0)
+        1. Watch the opening scene: learn faro (line 1)
+      Sr.Pérez (round 1)
+        1. Watch the opening scene: learn faro (line 1)
+        2. Ask Rosa about faro: learn Sr.Pérez (line 3)
+
+    UNREACHABLE REPLIES (1)
+      line 6: Ask Pincoya about Sr. Pérez
+        Sr. Pérez is never highlighted
+
+    BROKEN HIGHLIGHTS (0)
+
+    PROBABLY FORGOTTEN HIGHLIGHTS (1)
+      line 5: write [Sr. Pérez]? The player never learns it
+
+    """
+  expect_report(input, 1, expected)
+}
+
 test "a script with a meeting has MEETING TRAILS, even if nobody can be met" with scenarios {
   with_tool(() => {
     result = run_command("-", input: ">> X: a")

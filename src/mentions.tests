@@ -62,6 +62,11 @@ test "a phrase that the player knows doesn't hide a forgotten name that it overl
   expect forgotten("[el faro|luz]\nVe hacia el faro.\n> X: faro") == ["2 faro"]
 }
 
+test "a known topic doesn't hide a mention of one that only differs in a space" {
+  expect forgotten("[faro] [Sr.Pérez]\n> Rosa: faro\nCon el Sr. Pérez.\n> Lucho: Sr. Pérez")
+    == ["3 Sr. Pérez"]
+}
+
 test "in an unreachable reply, only the topics that can be learned imply others" {
   expect forgotten("[a]\n> X: never\n[b] [c]\n> Y: c\nb") == ["5 b"]
 }
