@@ -121,6 +121,33 @@ test "a name that's never highlighted is pointed out, unless a longer name holds
   }
 }
 
+// Which of the gaps beside a name's punctuation have a space.
+type Gaps = [Bool; 3]
+
+fn spaced(gaps: Gaps, space: Str) -> Text {
+  var name = "sr"
+  for at, part in [".", "ñu", "!"] {
+    name.add(if gaps[at] { "{space}{part}" } else { part })
+  }
+
+  name
+}
+
+test "a mention is of the topic that it's spelled as, or else of the first that fits" (
+  known: List<Gaps>,
+  needed: List<Gaps>,
+  said: List<Gaps>,
+) {
+  names = known + needed
+  marks = known.map(gaps => "[{spaced(gaps, " ")}]").join("")
+  headings = needed.map(gaps => "> X: {spaced(gaps, " ")}\n").join("")
+  space = each(" ", "\u{a0}\u{200e}\t")
+  text = said.map(gaps => spaced(gaps, space).upper_ascii()).join(", ")
+  meant = Set.of(said.filter_map(gaps => if names.has(gaps) { gaps } else { names.first() })).keys()
+  expect forgotten("{marks}\n{text}\n{headings}")
+    == meant.filter(gaps => not known.has(gaps)).map(gaps => "2 {spaced(gaps, " ")}")
+}
+
 // A word that's never highlighted or asked about is no topic, but it may have hidden one.
 fn meaning(game: Game, word: Word) -> Word? {
   if game.names.has(word) { return word }
