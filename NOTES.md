@@ -67,8 +67,10 @@ their order.
   of their first meeting if they have any.
 - A mention is a topic's name, or a wording of five or more characters that hides it somewhere, as
   whole words within one line. Plurals aren't matched. A name doesn't count inside a longer name,
-  nor a wording inside any longer phrase, but otherwise mentions may overlap. A phrase with several
-  meanings is taken as a name, or else as its first use.
+  nor a wording inside any longer phrase, but otherwise mentions may overlap.
+- A mention is found with or without spaces beside its punctuation, though `Sr.Pérez` and
+  `Sr. Pérez` are two topics. It belongs to the topic whose name it's spelled as, or else to the first
+  name that it fits, or else to the first such wording.
 - A highlight's bracket ends a word, so `[guarda]bosque` mentions `bosque`.
 - Only a reply's or a greeting's first mention of each topic is pointed out. Unreachable ones are
   searched too. There, the player is taken to know the heading's topics, and whatever is unavoidable

@@ -58,9 +58,11 @@ fn first_mentions(script: Script, plain_texts: [PlainText]) -> List<Mention> {
   var mentions = List<Mention>(), seen = Set<(PassageId, TopicId)>()
   for plain in plain_texts {
     for found in known_phrases.find_all(plain.text) {
-      if not seen.add((plain.passage, found.topic)) { continue }
+      // A phrase matches with any spacing beside its punctuation, but that can tell topics apart.
+      topic = script.find_topic(found.wording) else found.topic
+      if not seen.add((plain.passage, topic)) { continue }
       mentions.push(Mention {
-        topic: found.topic,
+        topic,
         passage: plain.passage,
         line: plain.line,
         wording: single_spaced(found.wording),

@@ -1,4 +1,5 @@
-// Finds phrases in text as whole words, ignoring case and spacing as a topic's name does.
+// Finds phrases in text as whole words. It ignores case and spacing as a topic's name does, and
+// also whether there's a space beside punctuation.
 import unicode
 import ./script { TopicId, topic_key }
 import ./visible
