@@ -654,6 +654,86 @@ test "a trail that wouldn't work with one visit each comes back to a character" 
   })
 }
 
+test "replies that are heard together make one step" with scenarios {
+  input = """
+    [faro] y [niebla]
+    > Rosa: faro
+    [llave]
+    > Rosa: niebla
+    [mapa]
+    > ROSA: faro
+    [remo]
+    > Lucho: remo + mapa + llave
+    [cueva]
+    """
+  expected = """
+    HINT TRAILS (6)
+      faro (round 0)
+        1. Watch the opening scene: learn faro (line 1)
+      niebla (round 0)
+        1. Watch the opening scene: learn niebla (line 1)
+      llave (round 1)
+        1. Watch the opening scene: learn faro (line 1)
+        2. Ask Rosa about faro: learn llave (line 3)
+      mapa (round 1)
+        1. Watch the opening scene: learn niebla (line 1)
+        2. Ask Rosa about niebla: learn mapa (line 5)
+      remo (round 1)
+        1. Watch the opening scene: learn faro (line 1)
+        2. Ask ROSA about faro: learn remo (line 7)
+      cueva (round 2)
+        1. Watch the opening scene: learn faro (line 1), niebla (line 1)
+        2. Ask Rosa about faro: learn remo (line 7), llave (line 3)
+        3. Ask Rosa about niebla: learn mapa (line 5)
+        4. Ask Lucho about remo + mapa + llave: learn cueva (line 9)
+
+    UNREACHABLE REPLIES (0)
+
+    BROKEN HIGHLIGHTS (0)
+
+    PROBABLY FORGOTTEN HIGHLIGHTS (0)
+
+    """
+  expect_report(input, 0, expected)
+}
+
+test "meetings that are heard together make one step" with scenarios {
+  input = """
+    >> Rosa
+    [llave]
+    >> Rosa
+    [remo]
+    > Rosa: llave + remo
+    [cueva]
+    """
+  expected = """
+    HINT TRAILS (3)
+      llave (round 1)
+        1. Watch the opening scene
+        2. Meet Rosa: learn llave (line 2)
+      remo (round 1)
+        1. Watch the opening scene
+        2. Meet Rosa: learn remo (line 4)
+      cueva (round 2)
+        1. Watch the opening scene
+        2. Meet Rosa: learn llave (line 2), remo (line 4)
+        3. Ask Rosa about llave + remo: learn cueva (line 6)
+
+    MEETING TRAILS (1)
+      Rosa (round 1)
+        1. Watch the opening scene
+        2. Meet Rosa
+
+    UNREACHABLE REPLIES (0)
+
+    BROKEN HIGHLIGHTS (0)
+
+    PROBABLY FORGOTTEN HIGHLIGHTS (0)
+
+    """
+  expect_report(input, 0, expected)
+}
+
 test "advice names the topic that a mention is spelled as" with scenarios {
   input = """
     [faro]
