@@ -77,7 +77,8 @@ pub fn Game.new(seed: u64, with_meetings: Bool = false) -> Game {
 
 const villagers: List<Word> = [:rosa, :old_man, :father, :potato]
 
-// A game with long trails that cross between four characters. Each scene teaches a new topic.
+// A game with long trails that cross between four characters. Each scene teaches a new topic, and
+// some repeat an earlier heading.
 pub fn Game.errand(seed: u64, with_meetings: Bool) -> Game {
   var writer = Writer { rng: random.new(seed) }
   writer.add_lesson(Scene {}, Word.all[0])
@@ -89,6 +90,11 @@ pub fn Game.errand(seed: u64, with_meetings: Bool) -> Game {
     for _ in 0..writer.rng.below(3) + if is_meeting { 0 } else { 1 } {
       needs.push_unique(writer.pick(Word.all[..at]))
     }
+
+    earlier = writer.game.scenes.last_where(
+      scene => scene.character == character.word and scene.is_meeting == is_meeting
+    )
+    if earlier is some(twin) and writer.rng.chance(0.3) { needs = twin.needs.reversed() }
 
     arrow = if is_meeting { ">>" } else { ">" }
     topics = if needs.is_empty() { "" } else { ": {needs.map(need => need.lower).join(" + ")}" }
@@ -215,6 +221,12 @@ fn Writer.complain(edit self, line_so_far: Str, message: Str) {
 pub fn Game.name(self, topic: Word) -> Text { @names.get(topic) else panic("this isn't a topic") }
 
 pub fn Scene.teaches(self, topic: Word) -> Bool { @marks.any(mark => mark.topic == topic) }
+
+pub fn Scene.is_heard_with(self, other: Scene) -> Bool {
+  @character == other.character
+    and @is_meeting == other.is_meeting
+    and Set.of(@needs) == Set.of(other.needs)
+}
 
 pub fn Game.has_meetings(self) -> Bool { @scenes.any(scene => scene.is_meeting) }
 

@@ -158,12 +158,7 @@ fn meaning(game: Game, word: Word) -> Word? {
 // Whether the player learns the topic from anything that's said when this scene's question is
 // asked, or its meeting takes place.
 fn is_in_answer(game: Game, scene: Scene, topic: Word) -> Bool {
-  game.scenes.any(
-    other => other.character == scene.character
-      and other.is_meeting == scene.is_meeting
-      and Set.of(other.needs) == Set.of(scene.needs)
-      and other.teaches(topic)
-  )
+  game.scenes.any(other => other.is_heard_with(scene) and other.teaches(topic))
 }
 
 // Whether a player can hear this scene to its end without knowing the topic. In an unreachable

@@ -36,19 +36,22 @@ fn Game.lesson(self, mark: Mark) -> Text {
 }
 
 // Plays one printed step, such as `Ask Pincoya about faro + papa: learn bote ("viejo", line 9)`.
-// The player learns only what the step names, and has to find it in that scene, as worded, on that
-// line.
+// The player learns only what the step names, and has to find it in what they then hear, as worded,
+// on that line. They mustn't have heard it before.
 fn follow(game: Game, step: Str, edit player: Player) {
   (action, learned) = step.cut_text(": learn ")
   lessons = (learned else "").replace("), ", ")\n").lines().map(lesson => "{lesson}")
-  scene = game.scenes.first_where(
-    each => game.action(each) == action
-      and lessons.all(lesson => each.marks.any(mark => game.lesson(mark) == lesson))
-  ) else panic("no scene fits the step")
-  expect game.can_hear(scene, player)
+  scene = game.scenes.first_where(each => game.action(each) == action)
+    else panic("no scene fits the step")
+  expect game.can_hear(scene, player) and not player.heard.has(scene)
   if scene.is_meeting and scene.character is some(who) { player.met[who] = 0 }
-  for mark in scene.marks {
-    if lessons.has(game.lesson(mark)) { player.known[mark.topic] = 0 }
+
+  answer = game.scenes.filter(each => each.is_heard_with(scene))
+  for each in answer { player.heard[each] = 0 }
+  marks = answer.flat_map(each => each.marks)
+  for lesson in lessons {
+    mark = marks.first_where(each => game.lesson(each) == lesson) else panic("nobody says this")
+    player.known[mark.topic] = 0
   }
 }
 
@@ -139,15 +142,20 @@ fn Player.in_visits(self, scenes: [Scene]) -> List<Scene> {
   placed
 }
 
+fn without_repeats(scenes: [Scene]) -> List<Scene> {
+  scenes.filter(scene => scenes.first_where(each => each.is_heard_with(scene)) == scene)
+}
+
 // The trail ends with the `last` scene, and uses the `goals` as well as what its own steps need.
 fn expected_steps(game: Game, player: Player, last: Scene, goals: [Word]) -> List<Text> {
-  scenes = player.in_visits(scenes_to(game, player, last))
+  scenes = without_repeats(player.in_visits(scenes_to(game, player, last)))
   used = Set.of(scenes.flat_map(scene => scene.needs) + goals).keys()
   var steps = List<Text>()
   for index, scene in scenes {
     var step = "    {index + 1}. {game.action(scene)}"
-    for at, word in used.filter(each => player.source(each) == scene) {
-      mark = scene.marks.first_where(each => each.topic == word) else panic("it teaches this")
+    for at, word in used.filter(each => player.source(each).is_heard_with(scene)) {
+      mark = player.source(word).marks.first_where(each => each.topic == word)
+        else panic("it teaches this")
       step.add(if at == 0 { ": learn " } else { ", " })
       step.add(game.lesson(mark))
     }
@@ -205,6 +213,24 @@ test "the errands reach the hard cases of grouping" {
   }
 
   expect regrouped >= 10 and partly_regrouped >= 10 and held_back >= 10
+}
+
+test "the errands reach trails with scenes that are heard together" {
+  var replies = 0, meetings = 0, apart = 0
+  for seed in 0..300 {
+    game = Game.errand(u64(seed), with_meetings: seed % 2 == 0)
+    player = game.play()
+    for word, _ in player.known {
+      scenes = player.in_visits(scenes_to(game, player, player.source(word)))
+      for at, scene in scenes {
+        first = scenes[..at].find_where(each => each.is_heard_with(scene)) else continue
+        if scene.is_meeting { meetings += 1 } else { replies += 1 }
+        if scenes[first..at].any(each => each.character != scene.character) { apart += 1 }
+      }
+    }
+  }
+
+  expect replies >= 10 and meetings >= 10 and apart >= 10
 }
 
 test "each unreachable reply is listed with all that it lacks" (seed: u64) {
