@@ -13,7 +13,8 @@ their order.
    already reach.
 2. A reply or a meeting is called unreachable only if no way of playing reaches it.
 3. Every topic that can be learned and every character who can be met has a trail. It works when
-   followed in order, and meets each character before asking them, if the script has meetings.
+   followed in order, never has the same question or meeting twice, and meets each character before
+   asking them, if the script has meetings.
 4. An unclosed highlight stays ordinary text, unlocks nothing and is reported with its line.
 5. A mention without a highlight unlocks nothing, and is pointed out if the player may not know its
    topic yet.
@@ -22,7 +23,7 @@ their order.
 7. Grouping a trail by character only reorders its steps. None is added, lost or repeated, each
    teaches the same topics, and the first and the last stay where they are.
 8. A trail whose steps are already together by character, when they go by round and then by line,
-   keeps that order.
+   keeps that order. Rules 7 and 8 are about the steps before those heard together become one.
 9. A script is refused only for a fault that README.md or the first rule below names.
 
 ## Other rules
@@ -60,7 +61,7 @@ their order.
 - A trail starts with the opening scene. Its other steps are put by round and then by line, and then
   grouped into visits to one character, which go in the order of their last steps. A step joins the
   visit of its character's next step, unless an earlier visit needs a topic that it teaches. Then it
-  ends a visit of its own.
+  ends a visit of its own. Last, steps that are heard together become one, and nothing is regrouped.
 - A script with any meeting gets MEETING TRAILS, even if nobody can be met. It has the trail to each
   character's earliest meeting, by that meeting's round and then its line.
 - If a reply's character is never met, that's the first reason why it's unreachable, with the line

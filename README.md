@@ -135,6 +135,10 @@ together, by round and then by line, however the name is spelled. The characters
 their last steps, again by round and then by line. A step that teaches several topics lists them in
 the order that the trail first needs them.
 
+Replies with the same character and topics are heard together, and so are such meetings. They make
+one step, which stands where the first of them would and is worded from its heading, as in
+`Ask Rosa about faro: learn llave (line 3), remo (line 5)`.
+
 A trail always has to work, though. If someone who comes earlier needs a topic from one of a
 character's steps, that step goes ahead of them, and the trail comes back to the character later.
 Here Lucho needs Rosa's `llave`, and Rosa then needs his `remo`:

@@ -1,10 +1,12 @@
 // Works out all that a printed trail says: which passages to hear, and what to pick up in each.
+import ./questions { QuestionId, Questions, are_heard_together }
 import ./rounds { Lesson, Progress }
 import ./script { CharacterId, Highlight, PassageId, Script, TopicId, opening_scene }
 import ./trails { Goal }
 import ./visits
 
-// A step names only the topics that its trail has a use for, which may be none.
+// A step stands for its passage and all that are heard with it. It names only the topics that its
+// trail has a use for, which may be none.
 pub data Step { passage: PassageId, learned: List<Highlight> }
 
 pub spec fn Step.names(self, topic: TopicId) -> Bool {
@@ -19,13 +21,18 @@ pub spec fn Step.reaches(self, script: Script, goal: Goal) -> Bool {
   }
 }
 
+// The highlight is in this passage, or in one that's heard with it.
+pub spec fn is_said_in(script: Script, id: PassageId, highlight: Highlight) -> Bool {
+  id < script.passages.size and any passage in script.passages {
+    are_heard_together(script.passages[id], passage) and passage.highlights.has(highlight)
+  }
+}
+
 // A player who picks up only what the steps name can take each step, and ends up with the goal.
 pub spec fn can_be_followed(script: Script, steps: [Step], goal: Goal) -> Bool {
   steps.last() is some(last) and last.reaches(script, goal) and every at, step in steps {
     step.passage < script.passages.size
-      and (every highlight in step.learned {
-        script.passages[step.passage].highlights.has(highlight)
-      })
+      and (every highlight in step.learned { is_said_in(script, step.passage, highlight) })
       and (every need in script.passages[step.passage].needs {
         any earlier in 0..at { steps[earlier].names(need) }
       })
@@ -109,6 +116,7 @@ pub fn in_meeting_order(progress: Progress) -> List<(CharacterId, Lesson)> {
 pub fn steps_to(
   script: Script,
   progress: Progress,
+  questions: Questions,
   sources: Map<TopicId, Highlight>,
   goal: Goal,
 ) -> List<Step> {
@@ -124,11 +132,13 @@ pub fn steps_to(
   claim never panics
 
   by_round = trails.trail_to(script, progress, goal) else panic("the goal can be reached")
-  trail = visits.grouped(script, progress, by_round)
+  trail = without_repeats(questions, visits.grouped(script, progress, by_round))
   useful = useful_topics(script, trail, goal)
-  learned = by_passage(script, progress, sources, useful)
-  steps =
-    trail.map(step => Step { passage: step.passage, learned: learned.get(step.passage) else [] })
+  learned = by_question(script, progress, questions, sources, useful)
+  steps = trail.map(step => Step {
+    passage: step.passage,
+    learned: learned.get(questions.asked_in[step.passage]) else [],
+  })
 
   // Each useful topic is named by the step where it's first learned.
   prove every at, step in trail {
@@ -167,6 +177,16 @@ proof fn named_steps_can_be_followed(
   claim can_be_followed(script, steps, goal)
 }
 
+// Of the steps that are heard together, keeps the first.
+fn without_repeats(questions: Questions, trail: [Lesson]) -> List<Lesson> {
+  var kept = List<Lesson>(), asked = Set<QuestionId>()
+  for step in trail {
+    if asked.add(questions.asked_in[step.passage]) { kept.push(step) }
+  }
+
+  kept
+}
+
 // Returns the topics that the trail's steps need, in that order, and then the goal's.
 fn useful_topics(script: Script, trail: [Lesson], goal: Goal) -> List<TopicId> {
   proved require every step in trail { step.passage < script.passages.size }
@@ -185,26 +205,27 @@ fn useful_topics(script: Script, trail: [Lesson], goal: Goal) -> List<TopicId> {
   useful.keys()
 }
 
-// Groups these topics' sources by the passage that they're in.
-fn by_passage(
+// Groups these topics' sources by the question that they answer.
+fn by_question(
   script: Script,
   progress: Progress,
+  questions: Questions,
   sources: Map<TopicId, Highlight>,
   topics: [TopicId],
-) -> Map<PassageId, List<Highlight>> {
+) -> Map<QuestionId, List<Highlight>> {
   proved require are_sources(script, progress, sources)
   proved require every topic in topics { sources.has(topic) }
   claim are_in_passages(script, result)
   claim every topic in topics { is_grouped(progress, result, topic) }
 
-  var groups = Map<PassageId, List<Highlight>>()
+  var groups = Map<QuestionId, List<Highlight>>()
   for done, topic in topics {
     invariant are_in_passages(script, groups)
     invariant every each in topics[..done] { is_grouped(progress, groups, each) }
 
     lesson = progress.lessons[topic] else panic("a trail's topics are known")
     source = sources.get(topic) else panic("a known topic has a source")
-    groups.get_or_insert(lesson.passage, []).push(source)
+    groups.get_or_insert(questions.asked_in[lesson.passage], []).push(source)
   }
 
   groups

@@ -734,6 +734,32 @@ test "meetings that are heard together make one step" with scenarios {
   expect_report(input, 0, expected)
 }
 
+test "a step stands where the first of its replies does, even if the trail comes back"
+    with scenarios {
+  input = """
+    [faro] y [bote]
+    > Rosa: faro + bote
+    [llave]
+    > ROSA: bote + faro
+    [remo]
+    > Lucho: llave
+    [mapa]
+    > Rosa: remo + mapa
+    [cueva]
+    """
+  expected = """
+      cueva (round 3)
+        1. Watch the opening scene: learn faro (line 1), bote (line 1)
+        2. Ask Rosa about faro + bote: learn llave (line 3), remo (line 5)
+        3. Ask Lucho about llave: learn mapa (line 7)
+        4. Ask Rosa about remo + mapa: learn cueva (line 9)
+    """
+  with_tool(() => {
+    result = run_command("-", input: input)
+    expect section(result.stdout, "HINT TRAILS").last_items(5).join("\n") == expected
+  })
+}
+
 test "advice names the topic that a mention is spelled as" with scenarios {
   input = """
     [faro]

@@ -2,7 +2,7 @@
 // Meetings are grouped in the same way, but never with a reply.
 import ./script { CharacterId, Passage, PassageId, Script, TopicId }
 
-type QuestionId = Size
+pub type QuestionId = Size
 
 type HeadingKey =
   | opening_scene
@@ -10,9 +10,17 @@ type HeadingKey =
   | meeting(CharacterId, List<TopicId>)
 
 pub type Questions {
-  asked_in: List<QuestionId>,       // For each passage.
-  replies: List<List<PassageId>>,   // For each question.
-  teaching: List<Set<QuestionId>>,  // For each topic.
+  pub readonly asked_in: List<QuestionId>,  // For each passage.
+  replies: List<List<PassageId>>,           // For each question.
+  teaching: List<Set<QuestionId>>,          // For each topic.
+}
+
+// The headings are of the same kind, and name the same character and the same topics.
+pub spec fn are_heard_together(one: Passage, other: Passage) -> Bool {
+  (one.origin is :meeting(_)) == (other.origin is :meeting(_))
+    and one.origin.speaker()?.character == other.origin.speaker()?.character
+    and (every need in one.needs { other.needs.has(need) })
+    and every need in other.needs { one.needs.has(need) }
 }
 
 pub fn Questions.new(script: Script) -> Questions {

@@ -2,6 +2,7 @@
 import ./hints { Step }
 import ./mentions { Mention }
 import ./parser { BrokenMark }
+import ./questions { Questions }
 import ./rounds { Progress }
 import ./script { CharacterId, Highlight, Passage, Script, opening_scene, topic_key }
 
@@ -9,25 +10,31 @@ import ./script { CharacterId, Highlight, Passage, Script, opening_scene, topic_
 pub fn print_trails<E>(script: Script, progress: Progress, print: fn(Str) fails E) {
   proved require rounds.is_earned(script, progress), progress.heard_in[opening_scene] == 0
 
+  questions = Questions(script)
   sources = hints.first_sources(script, progress)
   print("HINT TRAILS ({sources.size})")
   for topic, _ in sources {
     first = progress.lessons[topic] else panic("a topic with a source is known")
     print("  {script.topics[topic].name} (round {first.round})")
-    print_steps(script, hints.steps_to(script, progress, sources, :learn(topic)), print)
+    print_steps(script, hints.steps_to(script, progress, questions, sources, :learn(topic)), print)
   }
 }
 
 pub fn print_meeting_trails<E>(script: Script, progress: Progress, print: fn(Str) fails E) {
   proved require rounds.is_earned(script, progress), progress.heard_in[opening_scene] == 0
 
+  questions = Questions(script)
   sources = hints.first_sources(script, progress)
   met = hints.in_meeting_order(progress)
   print("MEETING TRAILS ({met.size})")
   for (character, first) in met {
     speaker = script.passages[first.passage].origin.speaker() else panic("it is a meeting")
     print("  {speaker.name} (round {first.round})")
-    print_steps(script, hints.steps_to(script, progress, sources, :meet(character)), print)
+    print_steps(
+      script,
+      hints.steps_to(script, progress, questions, sources, :meet(character)),
+      print,
+    )
   }
 }
 
