@@ -945,6 +945,39 @@ test "a script can't send control codes to the terminal" with scenarios {
   })
 }
 
+test "names are printed as the player sees them, and advice as it's written" with scenarios {
+  input = """
+    La [sala \\#1] y el [faro\u{200e}].
+    > Guardia \\#2: faro
+    Toma [la \\[vieja\\]|llave].
+    > Rosa: sala #1
+    Busca la lla\u{200e}ve en el muelle \\#3.
+    > Rosa: muelle \\#3
+    """
+  expected = """
+    HINT TRAILS (3)
+      sala #1 (round 0)
+        1. Watch the opening scene: learn sala #1 (line 1)
+      faro (round 0)
+        1. Watch the opening scene: learn faro (line 1)
+      llave (round 1)
+        1. Watch the opening scene: learn faro (line 1)
+        2. Ask Guardia #2 about faro: learn llave ("la [vieja]", line 3)
+
+    UNREACHABLE REPLIES (1)
+      line 6: Ask Rosa about muelle #3
+        muelle #3 is never highlighted
+
+    BROKEN HIGHLIGHTS (0)
+
+    PROBABLY FORGOTTEN HIGHLIGHTS (2)
+      line 5: write [llave]? The player may not know it yet
+      line 5: write [muelle \\#3]? The player never learns it
+
+    """
+  expect_report(input, 1, expected)
+}
+
 // report.tests and mentions.tests check what the other sections say.
 test "a game gets its whole report, and fails just if it has a fault" (seed: u64) with scenarios {
   game = Game(seed, with_meetings: each(false, true))
