@@ -19,9 +19,13 @@ fn meeting_trail_lines(game: Game) -> List<Text> {
   lines
 }
 
+// The games' words have no other escape. main.tests tries the rest.
+fn unescaped(text: Str) -> Text { text.replace(`\#`, "#") }
+fn Game.shown(self, topic: Word) -> Text { unescaped(@name(topic)) }
+
 fn Game.action(self, scene: Scene) -> Text {
   if scene.character is none { return "Watch the opening scene" }
-  topics = scene.needs.map(word => @name(word)).join(" + ")
+  topics = scene.needs.map(word => @shown(word)).join(" + ")
   if not scene.is_meeting { return "Ask {scene.spelled} about {topics}" }
   if scene.needs.is_empty() {
     "Meet {scene.spelled}"
@@ -31,8 +35,13 @@ fn Game.action(self, scene: Scene) -> Text {
 }
 
 fn Game.lesson(self, mark: Mark) -> Text {
-  wording = if mark.wording.word == mark.topic { "" } else { "\"{mark.wording.spelled}\", " }
-  "{@name(mark.topic)} ({wording}line {mark.wording.line})"
+  wording = if mark.wording.word == mark.topic {
+    ""
+  } else {
+    "\"{unescaped(mark.wording.spelled)}\", "
+  }
+
+  "{@shown(mark.topic)} ({wording}line {mark.wording.line})"
 }
 
 // Plays one printed step, such as `Ask Pincoya about faro + papa: learn bote ("viejo", line 9)`.
@@ -73,7 +82,7 @@ test "a new player can follow each printed trail to the letter" (seed: u64) {
   game = draw_game(seed, is_errand: each(false, true), with_meetings: each(false, true))
   lines = trail_lines(game)
   for word, round in game.play().known {
-    title = "  {game.name(word)} (round {round})"
+    title = "  {game.shown(word)} (round {round})"
     follow_trail(game, lines, title, player => player.known.has(word))
   }
 }
@@ -171,7 +180,7 @@ test "each trail takes the first source of each topic, and names only what it us
   player = game.play()
   var expected: List<Text> = ["HINT TRAILS ({player.known.size})"]
   for word, round in player.known {
-    expected.push("  {game.name(word)} (round {round})")
+    expected.push("  {game.shown(word)} (round {round})")
     expected += expected_steps(game, player, player.source(word), [word])
   }
 
@@ -259,7 +268,7 @@ test "each unreachable reply is listed with all that it lacks" (seed: u64) {
         "never highlighted"
       }
 
-      expected.push("    {game.name(word)} is {reason}")
+      expected.push("    {game.shown(word)} is {reason}")
     }
   }
 
