@@ -25,6 +25,7 @@ their order.
 8. A trail whose steps are already together by character, when they go by round and then by line,
    keeps that order. Rules 7 and 8 are about the steps before those heard together become one.
 9. A script is refused only for a fault that README.md or the first rule below names.
+10. No control code or direction mark from a script is printed.
 
 ## Other rules
 - A script gets no report if it has a malformed heading or invalid UTF-8, or if a line has another
@@ -78,4 +79,6 @@ their order.
   on the way to those of them that can be learned.
 - In any reply whose character can be met, the player also knows whatever is unavoidable on the way
   to meeting them, by whichever meeting, greeting included.
-- The report is in English, and shows a script's control characters as U+FFFD.
+- The report is in English. Invisible characters that aren't control codes or direction marks, such
+  as a soft hyphen, are printed as written. The private characters U+10FE80 to U+10FEFF, which do
+  count in a name, are shown as U+FFFD.

@@ -91,6 +91,10 @@ Round 0 is the opening scene. In each later round, the player hears every reply 
 learned in earlier ones. A plain mention is pointed out unless the player is sure to know its topic
 by the end of that reply, whichever way they came. That's why "niebla" on line 8 isn't listed.
 
+Names and wordings are printed as the player sees them, so `[sala \#1]` is `sala #1`. Advice keeps
+the backslashes, so that it can be pasted into the script. Control codes and direction marks are left
+out everywhere.
+
 The script is replayed for each topic that's mentioned, so time grows with topics times replies:
 2,000 of each took 0.2 s, and 20,000 of each took about 30 s.
 

@@ -941,7 +941,7 @@ test "an escaped >> starts no meeting" with scenarios {
 
 test "a script can't send control codes to the terminal" with scenarios {
   with_tool(() => {
-    expect run_command("-", input: "[a\u{1b}c]").stdout.contains("  a\u{fffd}c (round 0)")
+    expect run_command("-", input: "[a\u{1b}c]").stdout.contains("  ac (round 0)")
   })
 }
 

@@ -1,10 +1,42 @@
 // Words the findings for the writers. Each function passes whole lines to `print`.
+import unicode
 import ./hints { Step }
 import ./mentions { Mention }
 import ./parser { BrokenMark }
 import ./questions { Questions }
 import ./rounds { Progress }
-import ./script { CharacterId, Highlight, Passage, Script, opening_scene, topic_key }
+import ./script { CharacterId, Highlight, Passage, Script, opening_scene, single_spaced, topic_key }
+import ./visible
+
+fn is_control(char: Char) -> Bool { char.is_unsafe_to_print() and visible.is_invisible(char) }
+
+// Returns a name or a wording without its control codes and direction marks. It keeps its escapes,
+// so it can be pasted into the script.
+fn as_written(text: Str) -> Text {
+  if not text.chars.any(is_control) { return text }
+  var kept = ""
+  for char in text.chars {
+    if not is_control(char) { kept.push_char(char) }
+  }
+
+  single_spaced(kept)
+}
+
+// Returns it as the player sees it, which is also without the backslashes of its escapes.
+fn as_shown(text: Str) -> Text {
+  written = as_written(text)
+  if not written.has('\\') { return written }
+  var shown = ""
+  for (at, char) in unicode.char_indices(written) {
+    if char == '\\' and visible.first_char(written[at + 1..]) is some('#' | '>' | '[' | ']') {
+      continue
+    }
+
+    shown.push_char(char)
+  }
+
+  shown
+}
 
 // Lists the topics in the order that they're learned.
 pub fn print_trails<E>(script: Script, progress: Progress, print: fn(Str) fails E) {
@@ -15,7 +47,7 @@ pub fn print_trails<E>(script: Script, progress: Progress, print: fn(Str) fails 
   print("HINT TRAILS ({sources.size})")
   for topic, _ in sources {
     first = progress.lessons[topic] else panic("a topic with a source is known")
-    print("  {script.topics[topic].name} (round {first.round})")
+    print("  {as_shown(script.topics[topic].name)} (round {first.round})")
     print_steps(script, hints.steps_to(script, progress, questions, sources, :learn(topic)), print)
   }
 }
@@ -29,7 +61,7 @@ pub fn print_meeting_trails<E>(script: Script, progress: Progress, print: fn(Str
   print("MEETING TRAILS ({met.size})")
   for (character, first) in met {
     speaker = script.passages[first.passage].origin.speaker() else panic("it is a meeting")
-    print("  {speaker.name} (round {first.round})")
+    print("  {as_shown(speaker.name)} (round {first.round})")
     print_steps(
       script,
       hints.steps_to(script, progress, questions, sources, :meet(character)),
@@ -48,12 +80,12 @@ fn print_steps<E>(script: Script, steps: [Step], print: fn(Str) fails E) {
 }
 
 fn describe_action(script: Script, passage: Passage) -> Text {
-  topics = passage.needs.map(need => script.topics[need].name).join(" + ")
+  topics = passage.needs.map(need => as_shown(script.topics[need].name)).join(" + ")
   match passage.origin {
     :opening_scene => "Watch the opening scene"
-    :reply(speaker) => "Ask {speaker.name} about {topics}"
-    :meeting(speaker) if passage.needs.is_empty() => "Meet {speaker.name}"
-    :meeting(speaker) => "Meet {speaker.name}, knowing {topics}"
+    :reply(speaker) => "Ask {as_shown(speaker.name)} about {topics}"
+    :meeting(speaker) if passage.needs.is_empty() => "Meet {as_shown(speaker.name)}"
+    :meeting(speaker) => "Meet {as_shown(speaker.name)}, knowing {topics}"
   }
 }
 
@@ -64,9 +96,9 @@ fn hides(wording: Str, name: Str) -> Bool {
 fn describe_highlight(script: Script, highlight: Highlight) -> Text {
   name = script.topics[highlight.topic].name
   if hides(highlight.wording, name) {
-    "{name} (\"{highlight.wording}\", line {highlight.line})"
+    "{as_shown(name)} (\"{as_shown(highlight.wording)}\", line {highlight.line})"
   } else {
-    "{name} (line {highlight.line})"
+    "{as_shown(name)} (line {highlight.line})"
   }
 }
 
@@ -86,7 +118,7 @@ pub fn print_unreachable<E>(script: Script, progress: Progress, print: fn(Str) f
         "has no meeting"
       }
 
-      print("    {speaker.name} {reason}")
+      print("    {as_shown(speaker.name)} {reason}")
     }
 
     for need in passage.needs {
@@ -97,7 +129,7 @@ pub fn print_unreachable<E>(script: Script, progress: Progress, print: fn(Str) f
         "is never highlighted"
       }
 
-      print("    {script.topics[need].name} {reason}")
+      print("    {as_shown(script.topics[need].name)} {reason}")
     }
   }
 }
@@ -130,9 +162,9 @@ pub fn print_mentions<E>(
   for mention in forgotten {
     name = script.topics[mention.topic].name
     mark = if hides(mention.wording, name) {
-      "[{mention.wording}|{name}]"
+      "[{as_written(mention.wording)}|{as_written(name)}]"
     } else {
-      "[{mention.wording}]"
+      "[{as_written(mention.wording)}]"
     }
 
     risk = if progress.knows(mention.topic) { "may not know it yet" } else { "never learns it" }
