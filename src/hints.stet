@@ -180,6 +180,7 @@ proof fn named_steps_can_be_followed(
 // Of the steps that are heard together, keeps the first.
 fn without_repeats(questions: Questions, trail: [Lesson]) -> List<Lesson> {
   var kept = List<Lesson>(), asked = Set<QuestionId>()
+  asked.reserve(trail.size)
   for step in trail {
     if asked.add(questions.asked_in[step.passage]) { kept.push(step) }
   }

@@ -3,6 +3,7 @@ import io
 import printf
 import ./mentions
 import ./parser { Parsed }
+import ./questions { Questions }
 import ./report
 import ./rounds { Progress }
 import ./script { opening_scene }
@@ -25,10 +26,11 @@ fn print_report<E>(parsed: Parsed, progress: Progress, print: fn(Str) fails E) {
   proved require rounds.is_finished(parsed.script, progress)
   proved require progress.heard_in[opening_scene] == 0
 
-  report.print_trails(parsed.script, progress, print)
+  questions = Questions(parsed.script)
+  report.print_trails(parsed.script, progress, questions, print)
   print("")
   if parsed.script.has_meetings {
-    report.print_meeting_trails(parsed.script, progress, print)
+    report.print_meeting_trails(parsed.script, progress, questions, print)
     print("")
   }
 
@@ -36,7 +38,7 @@ fn print_report<E>(parsed: Parsed, progress: Progress, print: fn(Str) fails E) {
   print("")
   report.print_broken_marks(parsed.broken_marks, print)
   print("")
-  forgotten = mentions.find_forgotten(parsed.script, parsed.plain_texts, progress)
+  forgotten = mentions.find_forgotten(parsed.script, parsed.plain_texts, progress, questions)
   report.print_mentions(parsed.script, progress, forgotten, print)
 }
 

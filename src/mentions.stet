@@ -18,9 +18,9 @@ pub fn find_forgotten(
   script: Script,
   plain_texts: [PlainText],
   progress: Progress,
+  questions: Questions,
 ) -> List<Mention> {
   mentions = first_mentions(script, plain_texts)
-  questions = Questions(script)
   var forgotten = Set<Mention>()
   for topic, of_topic in mentions.group_by(mention => mention.topic) {
     if questions.teaches(opening_scene, topic) { continue }
@@ -58,8 +58,8 @@ fn first_mentions(script: Script, plain_texts: [PlainText]) -> List<Mention> {
   var mentions = List<Mention>(), seen = Set<(PassageId, TopicId)>()
   for plain in plain_texts {
     for found in known_phrases.find_all(plain.text) {
-      // A phrase matches with any spacing beside its punctuation, but that can tell topics apart.
-      topic = script.find_topic(found.wording) else found.topic
+      spelled_as = if found.fits_other_names { script.find_topic(found.wording) } else { none }
+      topic = spelled_as else found.topic
       if not seen.add((plain.passage, topic)) { continue }
       mentions.push(Mention {
         topic,

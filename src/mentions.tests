@@ -4,8 +4,12 @@ import ./report
 // Returns each forgotten mention as its line and its topic's name.
 fn forgotten(text: Str) -> List<Text> {
   parsed = parser.parse(text)
-  find_forgotten(parsed.script, parsed.plain_texts, rounds.play(parsed.script))
-    .map(mention => "{mention.line} {parsed.script.topics[mention.topic].name}")
+  find_forgotten(
+    parsed.script,
+    parsed.plain_texts,
+    rounds.play(parsed.script),
+    Questions(parsed.script),
+  ).map(mention => "{mention.line} {parsed.script.topics[mention.topic].name}")
 }
 
 test "a passage's first mention of each topic is reported" {
@@ -195,7 +199,7 @@ test "a mention is reported just if it can be read without its topic" (seed: u64
   expected.insert(0, "PROBABLY FORGOTTEN HIGHLIGHTS ({expected.size})")
   parsed = parser.parse(game.text)
   progress = rounds.play(parsed.script)
-  found = find_forgotten(parsed.script, parsed.plain_texts, progress)
+  found = find_forgotten(parsed.script, parsed.plain_texts, progress, Questions(parsed.script))
   var lines = List<Text>()
   report.print_mentions(parsed.script, progress, found, line => lines.push(line))
   expect lines == expected

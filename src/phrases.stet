@@ -43,19 +43,30 @@ fn tokenize(text: Str) -> List<Token> {
 
 // A trie whose edges are tokens. Its root is node 0.
 pub type Phrases { nodes: List<Node> }
-type Node { children: Map<Text, Size> = Map(), name: TopicId? = none, wording: TopicId? = none }
 
-pub data Match { topic: TopicId, wording: Text }
+type Node {
+  children: Map<Text, Size> = Map(),
+  name: TopicId? = none,
+  has_other_names: Bool = false,
+  wording: TopicId? = none,
+}
+
+// Names such as `Sr.Pérez` and `Sr. Pérez` have the same tokens. A match has the first one's topic.
+pub data Match { topic: TopicId, wording: Text, fits_other_names: Bool = false }
 
 // A phrase whose last token is just before `end`.
-data Hit { topic: TopicId, end: Int }
+data Hit { topic: TopicId, end: Int, fits_other_names: Bool = false }
 
 pub fn Phrases.new() -> Phrases { Phrases { nodes: [Node {}] } }
 
 // A phrase that's added twice keeps its first topic, but a name wins over a wording.
 pub fn Phrases.add_name(edit self, name: Str, topic: TopicId) {
   node = @node_for(name)
-  if @nodes[node].name is none { @nodes[node].name = topic }
+  if @nodes[node].name is none {
+    @nodes[node].name = topic
+  } else {
+    @nodes[node].has_other_names = true
+  }
 }
 
 pub fn Phrases.add_wording(edit self, wording: Str, topic: TopicId) {
@@ -88,7 +99,12 @@ pub fn Phrases.find_all(self, text: Str) -> List<Match> {
     }
 
     if name is some(hit) and hit.end > names_end {
-      found.push(Match { topic: hit.topic, wording: text[token.start..tokens[hit.end - 1].end] })
+      found.push(Match {
+        topic: hit.topic,
+        wording: text[token.start..tokens[hit.end - 1].end],
+        fits_other_names: hit.fits_other_names,
+      })
+
       names_end = hit.end
       phrases_end = max(phrases_end, hit.end)
     }
@@ -103,7 +119,10 @@ fn Phrases.longest_from(self, tokens: [Token], start: Int) -> (Hit?, Hit?) {
   var name: Hit? = none, wording: Hit? = none
   for at in start..tokens.size {
     node = @nodes[node].children.get(tokens[at].key) else break
-    if @nodes[node].name is some(topic) { name = Hit { topic, end: at + 1 } }
+    if @nodes[node].name is some(topic) {
+      name = Hit { topic, end: at + 1, fits_other_names: @nodes[node].has_other_names }
+    }
+
     if @nodes[node].wording is some(topic) { wording = Hit { topic, end: at + 1 } }
   }
 

@@ -39,44 +39,56 @@ fn as_shown(text: Str) -> Text {
 }
 
 // Lists the topics in the order that they're learned.
-pub fn print_trails<E>(script: Script, progress: Progress, print: fn(Str) fails E) {
+pub fn print_trails<E>(
+  script: Script,
+  progress: Progress,
+  questions: Questions,
+  print: fn(Str) fails E,
+) {
   proved require rounds.is_earned(script, progress), progress.heard_in[opening_scene] == 0
 
-  questions = Questions(script)
+  actions = describe_actions(script)
   sources = hints.first_sources(script, progress)
   print("HINT TRAILS ({sources.size})")
   for topic, _ in sources {
     first = progress.lessons[topic] else panic("a topic with a source is known")
     print("  {as_shown(script.topics[topic].name)} (round {first.round})")
-    print_steps(script, hints.steps_to(script, progress, questions, sources, :learn(topic)), print)
+    steps = hints.steps_to(script, progress, questions, sources, :learn(topic))
+    print_steps(script, actions, steps, print)
   }
 }
 
-pub fn print_meeting_trails<E>(script: Script, progress: Progress, print: fn(Str) fails E) {
+pub fn print_meeting_trails<E>(
+  script: Script,
+  progress: Progress,
+  questions: Questions,
+  print: fn(Str) fails E,
+) {
   proved require rounds.is_earned(script, progress), progress.heard_in[opening_scene] == 0
 
-  questions = Questions(script)
+  actions = describe_actions(script)
   sources = hints.first_sources(script, progress)
   met = hints.in_meeting_order(progress)
   print("MEETING TRAILS ({met.size})")
   for (character, first) in met {
     speaker = script.passages[first.passage].origin.speaker() else panic("it is a meeting")
     print("  {as_shown(speaker.name)} (round {first.round})")
-    print_steps(
-      script,
-      hints.steps_to(script, progress, questions, sources, :meet(character)),
-      print,
-    )
+    steps = hints.steps_to(script, progress, questions, sources, :meet(character))
+    print_steps(script, actions, steps, print)
   }
 }
 
-fn print_steps<E>(script: Script, steps: [Step], print: fn(Str) fails E) {
+fn print_steps<E>(script: Script, actions: [Text], steps: [Step], print: fn(Str) fails E) {
   for index, step in steps {
-    action = describe_action(script, script.passages[step.passage])
     learned = step.learned.map(highlight => describe_highlight(script, highlight))
     lesson = if learned.is_empty() { "" } else { ": learn {learned.join(", ")}" }
-    print("    {index + 1}. {action}{lesson}")
+    print("    {index + 1}. {actions[step.passage]}{lesson}")
   }
+}
+
+// A passage may be on thousands of trails, so each is worded just once.
+fn describe_actions(script: Script) -> List<Text> {
+  script.passages.map(passage => describe_action(script, passage))
 }
 
 fn describe_action(script: Script, passage: Passage) -> Text {

@@ -8,14 +8,24 @@ fn draw_game(seed: u64, is_errand: Bool, with_meetings: Bool) -> Game {
 fn trail_lines(game: Game) -> List<Text> {
   parsed = parser.parse(game.text)
   var lines = List<Text>()
-  print_trails(parsed.script, rounds.play(parsed.script), line => lines.push(line))
+  print_trails(
+    parsed.script,
+    rounds.play(parsed.script),
+    Questions(parsed.script),
+    line => lines.push(line),
+  )
   lines
 }
 
 fn meeting_trail_lines(game: Game) -> List<Text> {
   parsed = parser.parse(game.text)
   var lines = List<Text>()
-  print_meeting_trails(parsed.script, rounds.play(parsed.script), line => lines.push(line))
+  print_meeting_trails(
+    parsed.script,
+    rounds.play(parsed.script),
+    Questions(parsed.script),
+    line => lines.push(line),
+  )
   lines
 }
 
