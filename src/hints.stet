@@ -1,4 +1,6 @@
 // Works out all that a printed trail says: which passages to hear, and what to pick up in each.
+part proofs/hints
+
 import ./questions { QuestionId, Questions, are_heard_together }
 import ./rounds { Lesson, Progress }
 import ./script { CharacterId, Highlight, PassageId, Script, TopicId, opening_scene }
@@ -122,6 +124,7 @@ pub fn steps_to(
 ) -> List<Step> {
   proved require rounds.is_earned(script, progress), are_sources(script, progress, sources)
   proved require progress.heard_in[opening_scene] == 0
+  proved require rounds.is_prompt(script, progress), questions.are_of(script)
   proved require goal.is_in(script), goal.first_reached(progress) is not none
   proved require every topic in 0..script.topics.size {
     sources.has(topic) == progress.knows(topic)
@@ -129,10 +132,23 @@ pub fn steps_to(
 
   claim can_be_followed(script, result, goal)
   claim result.first()?.passage == opening_scene
+
+  // The player is never told to ask the same question, or have the same meeting, twice.
+  claim every at, step in result {
+    every earlier in 0..at {
+      not are_heard_together(
+        script.passages[result[earlier].passage],
+        script.passages[step.passage],
+      )
+    }
+  }
+
   claim never panics
 
   by_round = trails.trail_to(script, progress, goal) else panic("the goal can be reached")
-  trail = without_repeats(questions, visits.grouped(script, progress, by_round))
+  grouped = visits.grouped(script, progress, by_round)
+  proof last_is_heard_alone(script, progress, questions, grouped)
+  trail = without_repeats(script, progress, questions, grouped)
   useful = useful_topics(script, trail, goal)
   learned = by_question(script, progress, questions, sources, useful)
   steps = trail.map(step => Step {
@@ -143,33 +159,33 @@ pub fn steps_to(
   // Each useful topic is named by the step where it's first learned.
   prove every at, step in trail {
     every topic in useful {
-      if progress.lessons[topic] == step { steps[at].names(topic) }
+      if is_learned_at(progress, questions, topic, step) { steps[at].names(topic) }
     }
   }
 
-  proof named_steps_can_be_followed(script, progress, trail, steps, goal)
+  proof named_steps_can_be_followed(script, progress, questions, trail, steps, goal)
   steps
 }
 
 proof fn named_steps_can_be_followed(
   script: Script,
   progress: Progress,
+  questions: Questions,
   trail: [Lesson],
   steps: [Step],
   goal: Goal,
 ) {
-  require visits.is_in_order(script, progress, trail), rounds.is_earned(script, progress)
+  require is_in_order(script, progress, questions, trail)
   require steps.size == trail.size, steps.last() is some(last) and last.reaches(script, goal)
   require every at, step in steps {
-    step.passage == trail[at].passage and every highlight in step.learned {
-      script.passages[step.passage].highlights.has(highlight)
-    }
+    step.passage == trail[at].passage
+      and every highlight in step.learned { is_said_in(script, step.passage, highlight) }
   }
 
   require every step in trail {
     every need in script.passages[step.passage].needs {
       every at, source in trail {
-        if progress.lessons[need] == source { steps[at].names(need) }
+        if is_learned_at(progress, questions, need, source) { steps[at].names(need) }
       }
     }
   }
@@ -178,10 +194,36 @@ proof fn named_steps_can_be_followed(
 }
 
 // Of the steps that are heard together, keeps the first.
-fn without_repeats(questions: Questions, trail: [Lesson]) -> List<Lesson> {
+fn without_repeats(
+  script: Script,
+  progress: Progress,
+  questions: Questions,
+  trail: [Lesson],
+) -> List<Lesson> {
+  proved require rounds.is_earned(script, progress), questions.are_of(script)
+  proved require visits.is_in_order(script, progress, trail)
+  claim is_in_order(script, progress, questions, result)
+  claim every at in 0..result.size { is_first_to_ask(questions, result, at) }
+  claim result.first() == trail.first()
+  claim if is_first_to_ask(questions, trail, trail.size - 1) { result.last() == trail.last() }
+  claim never panics
+
   var kept = List<Lesson>(), asked = Set<QuestionId>()
   asked.reserve(trail.size)
-  for step in trail {
+  for done, step in trail {
+    invariant is_in_order(script, progress, questions, kept)
+    invariant every at in 0..kept.size { is_first_to_ask(questions, kept, at) }
+    invariant every each in kept { asked.has(questions.asked_in[each.passage]) }
+    invariant every each in trail[..done] { asked.has(questions.asked_in[each.passage]) }
+    invariant every question in asked {
+      any each in kept { questions.asked_in[each.passage] == question }
+    }
+
+    invariant every each in kept { trail[..done].has(each) }
+    invariant kept.first() == trail[..done].first()
+    invariant if is_first_to_ask(questions, trail, done - 1) { kept.last() == trail[done - 1] }
+
+    proof next_step_keeps_order(script, progress, questions, trail, done, kept)
     if asked.add(questions.asked_in[step.passage]) { kept.push(step) }
   }
 
@@ -214,15 +256,15 @@ fn by_question(
   sources: Map<TopicId, Highlight>,
   topics: [TopicId],
 ) -> Map<QuestionId, List<Highlight>> {
-  proved require are_sources(script, progress, sources)
+  proved require are_sources(script, progress, sources), questions.are_of(script)
   proved require every topic in topics { sources.has(topic) }
-  claim are_in_passages(script, result)
-  claim every topic in topics { is_grouped(progress, result, topic) }
+  claim are_in_answers(script, questions, result)
+  claim every topic in topics { is_grouped(progress, questions, result, topic) }
 
   var groups = Map<QuestionId, List<Highlight>>()
   for done, topic in topics {
-    invariant are_in_passages(script, groups)
-    invariant every each in topics[..done] { is_grouped(progress, groups, each) }
+    invariant are_in_answers(script, questions, groups)
+    invariant every each in topics[..done] { is_grouped(progress, questions, groups, each) }
 
     lesson = progress.lessons[topic] else panic("a trail's topics are known")
     source = sources.get(topic) else panic("a known topic has a source")
@@ -232,19 +274,29 @@ fn by_question(
   groups
 }
 
-spec fn are_in_passages(script: Script, groups: Map<PassageId, List<Highlight>>) -> Bool {
-  every id, group in groups {
-    id < script.passages.size and every each in group { script.passages[id].highlights.has(each) }
+spec fn are_in_answers(
+  script: Script,
+  questions: Questions,
+  groups: Map<QuestionId, List<Highlight>>,
+) -> Bool {
+  questions.asked_in.size == script.passages.size and every question, group in groups {
+    every each in group {
+      any id, passage in script.passages {
+        questions.asked_in[id] == question and passage.highlights.has(each)
+      }
+    }
   }
 }
 
 spec fn is_grouped(
   progress: Progress,
-  groups: Map<PassageId, List<Highlight>>,
+  questions: Questions,
+  groups: Map<QuestionId, List<Highlight>>,
   topic: TopicId,
 ) -> Bool {
   topic < progress.lessons.size
     and progress.lessons[topic] is some(lesson)
-    and groups.get(lesson.passage) is some(group)
+    and lesson.passage < questions.asked_in.size
+    and groups.get(questions.asked_in[lesson.passage]) is some(group)
     and any each in group { each.topic == topic }
 }

@@ -23,7 +23,17 @@ pub spec fn are_heard_together(one: Passage, other: Passage) -> Bool {
     and every need in other.needs { one.needs.has(need) }
 }
 
+pub spec fn Questions.are_of(self, script: Script) -> Bool {
+  @asked_in.size == script.passages.size and every id, passage in script.passages {
+    every other_id, other in script.passages {
+      (@asked_in[id] == @asked_in[other_id]) == are_heard_together(passage, other)
+    }
+  }
+}
+
 pub fn Questions.new(script: Script) -> Questions {
+  claim result.are_of(script)
+
   var ids = Map<HeadingKey, QuestionId>()
   var all = Questions {
     asked_in: [],
@@ -32,6 +42,17 @@ pub fn Questions.new(script: Script) -> Questions {
   }
 
   for id, passage in script.passages {
+    invariant all.asked_in.size == id and every done in 0..id {
+      ids.get(heading_key(script.passages[done])) == all.asked_in[done]
+    }
+
+    invariant every _, question in ids { question < all.replies.size }
+    invariant every key, question in ids {
+      every other_key, other in ids {
+        if question == other { key == other_key }
+      }
+    }
+
     question: QuestionId = ids.get_or_insert(heading_key(passage), all.replies.size)
     if question == all.replies.size { all.replies.push([]) }
     all.asked_in.push(question)
@@ -39,7 +60,30 @@ pub fn Questions.new(script: Script) -> Questions {
     for highlight in passage.highlights { all.teaching[highlight.topic].add(question) }
   }
 
+  prove every id in 0..script.passages.size {
+    every other in 0..script.passages.size {
+      (all.asked_in[id] == all.asked_in[other])
+        == are_heard_together(script.passages[id], script.passages[other])
+    }
+  } by {
+    keys_tell_headings(script, id, other)
+  }
+
   all
+}
+
+proof fn keys_tell_headings(script: Script, id: Int, other: Int) {
+  require 0 <= id < script.passages.size, 0 <= other < script.passages.size
+  claim (heading_key(script.passages[id]) == heading_key(script.passages[other]))
+    == are_heard_together(script.passages[id], script.passages[other])
+
+  if are_heard_together(script.passages[id], script.passages[other]) {
+    same_members_sorted(
+      script.passages[id].needs.sorted(),
+      script.passages[other].needs.sorted(),
+      (a, b) => a < b,
+    )
+  }
 }
 
 fn heading_key(passage: Passage) -> HeadingKey {

@@ -46,6 +46,7 @@ pub fn print_trails<E>(
   print: fn(Str) fails E,
 ) {
   proved require rounds.is_earned(script, progress), progress.heard_in[opening_scene] == 0
+  proved require rounds.is_prompt(script, progress), questions.are_of(script)
 
   actions = describe_actions(script)
   sources = hints.first_sources(script, progress)
@@ -65,6 +66,7 @@ pub fn print_meeting_trails<E>(
   print: fn(Str) fails E,
 ) {
   proved require rounds.is_earned(script, progress), progress.heard_in[opening_scene] == 0
+  proved require rounds.is_prompt(script, progress), questions.are_of(script)
 
   actions = describe_actions(script)
   sources = hints.first_sources(script, progress)

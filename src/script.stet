@@ -46,6 +46,7 @@ pub type Script {
     (passage.origin is :opening_scene) == (id == opening_scene)
       and (passage.origin is :meeting(_) or passage.needs.is_empty() == (id == opening_scene))
   }
+  claim every passage in @passages { passage.needs.all_distinct(need => need) }
   claim @has_meetings == any passage in @passages { passage.origin is :meeting(_) }
   claim every id in @free_meetings { id < @passages.size }
   claim every id, passage in @passages {
@@ -160,6 +161,7 @@ pub fn Script.start_passage(edit self, take origin: Origin, take needs: List<Top
   require origin.speaker() is some(speaker) and speaker.character < @characters.size
   require origin is :meeting(_) or not needs.is_empty()
   require every need in needs { need < @topics.size }
+  proved require needs.all_distinct(need => need)
   claim @keeps_names_of(old self)
   claim @passages
     == old @passages + [Passage { origin: old origin, needs: old needs, highlights: [] }]

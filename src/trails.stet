@@ -63,6 +63,12 @@ pub spec fn rests_on(script: Script, progress: Progress, passage: Passage, step:
       and progress.meetings[character] == step)
 }
 
+pub spec fn ends_alone(progress: Progress, trail: [Lesson]) -> Bool {
+  trail.last() is some(last)
+    and (every step in trail { was_heard(progress, step) })
+    and trail.count(step => step.round >= last.round) == 1
+}
+
 // Returns none if the goal can never be reached.
 pub fn trail_to(script: Script, progress: Progress, goal: Goal) -> List<Lesson>? {
   proved require rounds.is_earned(script, progress), progress.heard_in[opening_scene] == 0
@@ -100,6 +106,9 @@ pub fn trail_to(script: Script, progress: Progress, goal: Goal) -> List<Lesson>?
     }
   }
 
+  // Only the last step is in the goal's round.
+  claim if result is some(trail) { ends_alone(progress, trail) }
+
   // No step after the opening scene is a detour.
   claim if result is some(trail) {
     every step in trail {
@@ -135,7 +144,7 @@ proof fn sorted_trail_works(script: Script, progress: Progress, trail: [Lesson])
 // Returns the goal and every lesson that it rests on, each once.
 fn leading_to(script: Script, progress: Progress, goal: Lesson) -> List<Lesson> {
   proved require rounds.is_earned(script, progress), was_heard(progress, goal)
-  claim result.has(goal)
+  claim result.has(goal) and result.count(step => step.round >= goal.round) == 1
   claim every step in result {
     was_heard(progress, step) and (step == goal or step.round < goal.round)
   }
@@ -146,6 +155,7 @@ fn leading_to(script: Script, progress: Progress, goal: Lesson) -> List<Lesson> 
   var found: List<Lesson> = [goal], seen = Set<Lesson>(), done = 0
   while done < found.size {
     invariant every step in seen { found.has(step) }
+    invariant found.count(step => step.round >= goal.round) == 1
     invariant every step in found { step == goal or is_needed(script, progress, step, found) }
     invariant every at in 0..done { is_supported(script, progress, found[at], found) }
 
@@ -156,6 +166,7 @@ fn leading_to(script: Script, progress: Progress, goal: Lesson) -> List<Lesson> 
       }
 
       invariant every step in found { step == goal or is_needed(script, progress, step, found) }
+      invariant found.count(step => step.round >= goal.round) == 1
       invariant every met in passage.needs[..at] {
         progress.lessons[met] is some(step) and found.has(step)
       }
