@@ -3,7 +3,7 @@ import ./brackets { Pair, is_unclosed }
 import ./dialogue { Fault, Span, is_fault, is_highlight, mark_at, runs_from }
 import ./lines { Heading, Line }
 import ./parser { BrokenMark, Parsed, PlainText }
-import ./script { Highlight, Passage, Script, is_single_spaced }
+import ./script { Highlight, Passage, Script, is_same_name, is_single_spaced }
 
 // A line belongs to the last heading up to it, or else to the opening scene.
 pub spec fn passage_on(lines: [Line], line: Int) -> Int {
@@ -124,10 +124,46 @@ pub spec fn keeps_unclosed(lines: [Line], read: Int, plain_texts: [PlainText]) -
   }
 }
 
+pub spec fn names_topic(line: Line, name: Str) -> Bool {
+  match line {
+    :heading(heading) => any each in heading.names { is_same_name(each, name) }
+    :dialogue(text) => any pair: Pair {
+      is_highlight(text, pair) and is_same_name(mark_at(text, pair).name, name)
+    }
+    :comment | :bad(_) => false
+  }
+}
+
+pub spec fn names_character(line: Line, name: Str) -> Bool {
+  line is :heading(heading) and is_same_name(heading.character, name)
+}
+
+pub spec fn invents_no_name(lines: [Line], script: Script) -> Bool {
+  every name: Str {
+    (not script.has_topic(name) or any line in lines { names_topic(line, name) })
+      and (not script.has_character(name) or any line in lines { names_character(line, name) })
+  }
+}
+
+pub spec fn has_just_the_names(lines: [Line], script: Script) -> Bool {
+  every name: Str {
+    script.has_topic(name) == (any line in lines { names_topic(line, name) })
+      and script.has_character(name) == any line in lines { names_character(line, name) }
+  }
+}
+
+// Some heading names this one's character, and each of its topics is highlighted or needed.
+pub spec fn has_names_of(lines: [Line], heading: Heading) -> Bool {
+  (any line in lines { names_character(line, heading.character) }) and every name in heading.names {
+    any line in lines { names_topic(line, name) }
+  }
+}
+
 pub spec fn is_read_up_to(lines: [Line], read: Int, parsed: Parsed) -> Bool {
   has_passages(lines, read, parsed.script)
     and invents_no_highlight(lines, parsed.script)
     and misses_no_highlight(lines, read, parsed.script)
+    and invents_no_name(lines, parsed.script)
     and invents_no_fault(lines, parsed.broken_marks)
     and misses_no_fault(lines, read, parsed.broken_marks)
     and keeps_unclosed(lines, read, parsed.plain_texts)

@@ -23,11 +23,12 @@ pub data Parsed {
 pub fn parse(input: [u8]) -> Parsed {
   // Only a bad line gets a script refused, and otherwise the result says just what its lines say.
   spec split = lines.split(input)
-  claim fails == any line in split { refusals.fault_of(line, read(split).script) is not none }
+  claim fails == any line in split { refusals.is_refused(split, line) }
   claim if succeeds { faithful.is_read_up_to(split, split.size, result) }
 
   all = lines.split(input)
   parsed = read(all)
+  proof misses_no_name(all, parsed)
   bad = refusals.bad_lines(all, parsed.script)
   if not bad.is_empty() { fail BadScript { lines: bad } }
   parsed
@@ -68,10 +69,12 @@ fn read(all: [Line]) -> Parsed {
 
 fn start_passage(edit script: Script, heading: Heading, line: Int) {
   claim adds_passage(old script, script, heading, line)
+  claim adds_only_names_of(old script, script, :heading(heading))
 
   var needs = Set<TopicId>()
   for done, name in heading.names {
     invariant script.keeps_names_of(old script) and script.passages == old script.passages
+    invariant adds_only_names_of(old script, script, :heading(heading))
     invariant every each in heading.names[..done] {
       any need in needs { script.is_named(need, each) }
     }
@@ -92,9 +95,11 @@ fn start_passage(edit script: Script, heading: Heading, line: Int) {
 fn add_highlights(edit script: Script, pairs: [Pair], text: Str, line: Int) {
   proved require every pair in pairs { dialogue.is_highlight(text, pair) }
   claim adds_highlights(old script, script, pairs, text, line)
+  claim adds_only_names_of(old script, script, :dialogue(text))
 
   for done, pair in pairs {
     invariant adds_highlights(old script, script, pairs[..done], text, line)
+    invariant adds_only_names_of(old script, script, :dialogue(text))
 
     mark = mark_at(text, pair)
     topic = script.topic_named(mark.name)

@@ -1,4 +1,5 @@
 // Finds the lines that get a script refused.
+import ./faithful
 import ./lines { Line, LineFault }
 import ./script { Script }
 
@@ -6,9 +7,30 @@ import ./script { Script }
 pub data BadLine { line: Int, fault: LineFault }
 pub data BadScript { lines: List<BadLine> }
 
+// The line is bad in itself, has a `[` in a note, or is a heading that was read as dialogue.
+pub spec fn is_refused(all: [Line], line: Line) -> Bool {
+  match line {
+    :bad(_) => true
+    :dialogue(text) => has_mark_in_note(text)
+      or (lines.heading_in(text) is some(heading) and faithful.has_names_of(all, heading))
+    :heading(_) | :comment => false
+  }
+}
+
 // The script is what was read from these lines.
 pub fn bad_lines(all: [Line], script: Script) -> List<BadLine> {
-  claim result.is_empty() == every line in all { fault_of(line, script) is none }
+  proved require faithful.has_just_the_names(all, script)
+
+  // Exactly the refused lines are named.
+  claim every bad in result {
+    1 <= bad.line <= all.size and is_refused(all, all[bad.line - 1])
+  }
+
+  claim every index, line in all {
+    if is_refused(all, line) {
+      any bad in result { bad.line == index + 1 }
+    }
+  }
 
   var found = List<BadLine>()
   for index, line in all {
@@ -18,7 +40,7 @@ pub fn bad_lines(all: [Line], script: Script) -> List<BadLine> {
   found
 }
 
-pub fn fault_of(line: Line, script: Script) -> LineFault? {
+fn fault_of(line: Line, script: Script) -> LineFault? {
   match line {
     :bad(fault) => fault
     :dialogue(text) if is_lost_heading(text, script) => :lost_heading

@@ -112,6 +112,18 @@ pub spec fn Script.is_called(self, character: Int, name: Str) -> Bool {
     and found == character
 }
 
+pub spec fn is_same_name(one: Str, other: Str) -> Bool {
+  topic_key(one) returns _ and topic_key(other) returns _ and topic_key(one) == topic_key(other)
+}
+
+pub spec fn Script.has_topic(self, name: Str) -> Bool {
+  topic_key(name) returns _ and @topic_by_key.has(topic_key(name))
+}
+
+pub spec fn Script.has_character(self, name: Str) -> Bool {
+  topic_key(name) returns _ and @character_by_key.has(topic_key(name))
+}
+
 pub spec fn Script.keeps_names_of(self, earlier: Script) -> Bool {
   (every topic: TopicId {
     every name: Str {

@@ -39,6 +39,20 @@ spec fn adds_highlights(
     }
 }
 
+spec fn adds_only_names_of(before: Script, after: Script, line: Line) -> Bool {
+  every name: Str {
+    (not after.has_topic(name) or before.has_topic(name) or faithful.names_topic(line, name))
+      and (not after.has_character(name)
+        or before.has_character(name)
+        or faithful.names_character(line, name))
+  }
+}
+
+proof fn misses_no_name(all: [Line], parsed: Parsed) {
+  require faithful.is_read_up_to(all, all.size, parsed)
+  claim faithful.has_just_the_names(all, parsed.script)
+}
+
 proof fn after_heading(all: [Line], index: Int, heading: Heading, before: Script, after: Script) {
   require 0 <= index < all.size and all[index] is :heading(it) and it == heading
   require adds_passage(before, after, heading, index + 1)
