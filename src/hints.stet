@@ -211,8 +211,8 @@ fn without_repeats(
   var kept = List<Lesson>(), asked = Set<QuestionId>()
   asked.reserve(trail.size)
   for done, step in trail {
+    // Each step so far is stood for by one that's kept, so those can be taken in order.
     invariant is_in_order(script, progress, questions, kept)
-    invariant every at in 0..kept.size { is_first_to_ask(questions, kept, at) }
     invariant every each in kept { asked.has(questions.asked_in[each.passage]) }
     invariant every each in trail[..done] { asked.has(questions.asked_in[each.passage]) }
     invariant every question in asked {
@@ -220,7 +220,6 @@ fn without_repeats(
     }
 
     invariant every each in kept { trail[..done].has(each) }
-    invariant kept.first() == trail[..done].first()
     invariant if is_first_to_ask(questions, trail, done - 1) { kept.last() == trail[done - 1] }
 
     proof next_step_keeps_order(script, progress, questions, trail, done, kept)

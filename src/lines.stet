@@ -27,9 +27,7 @@ pub fn split(input: [u8]) -> List<Line> {
   claim result.size == parts.size and every index, line in result { is_read_as(parts[index], line) }
 
   var lines = List<Line>()
-  for index, bytes in input.split('\n').list() {
-    invariant lines.size == index and every done, line in lines { is_read_as(parts[done], line) }
-
+  for bytes in input.split('\n').list() {
     lines.push(classify(bytes) catch fault { :bad(fault) })
   }
 

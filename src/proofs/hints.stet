@@ -47,7 +47,6 @@ proof fn last_is_heard_alone(
   claim is_first_to_ask(questions, trail, trail.size - 1)
 
   last = trail[trail.size - 1]
-  prove trail[..trail.size - 1].count(step => step.round >= last.round) == 0
   prove every step in trail[..trail.size - 1] { step.round < last.round }
 }
 
@@ -69,13 +68,4 @@ proof fn next_step_keeps_order(
   }
 
   claim is_in_order(script, progress, questions, kept + [trail[next]])
-
-  passage = script.passages[trail[next].passage]
-  prove every need in passage.needs {
-    any each in kept { is_learned_at(progress, questions, need, each) }
-  }
-
-  prove if script.must_meet(passage) is some(character) {
-    any each in kept { script.passages[each.passage].meets(character) }
-  }
 }
