@@ -65,6 +65,31 @@ awk 'BEGIN {
 }' > expected
 sed -n '/^  cueva /,/^$/p' out | cmp - expected
 
+# 20,000 replies that are heard together, and dialogue that only resembles headings and notes.
+awk 'BEGIN {
+  print "Mira el [faro]."
+  for (room = 1; room <= 20000; room++)
+    printf "> Guardia \\#2: faro\nGuardia #2: faro.\nVe a la #%d, la [sala \\#%d].\n", room, room
+  printf "> Lucho: faro"
+  for (room = 1; room <= 20000; room++) printf " + sala #%d", room
+  print "\nAbre la [cueva]."
+}' > rooms.txt
+"$PROGRAM" rooms.txt > out
+awk 'BEGIN {
+  printf "    2. Ask Guardia #2 about faro: learn sala #1 (line 4)"
+  for (room = 2; room <= 20000; room++) printf ", sala #%d (line %d)", room, 3 * room + 1
+  print ""
+}' > expected
+sed -n '/^  cueva /,/^$/p' out | grep -F 'Ask Guardia' | cmp - expected
+
+# Without the full stops and the numbers, each of those lines is refused.
+code=0
+sed 's/: faro\.$/: faro/; s/la #[0-9]*,/la # TODO/' rooms.txt | "$PROGRAM" - > out 2> errors || code=$?
+test "$code" = 2
+test ! -s out
+test "$(grep -c 'reads like a heading' errors)" = 20000
+test "$(grep -c 'in a note' errors)" = 20000
+
 # One very long line.
 code=0
 awk 'BEGIN { for (i = 0; i < 200000; i++) printf "[ñ" }' | "$PROGRAM" - > out || code=$?
