@@ -1,12 +1,7 @@
 # Notes
 
-## Open question
-How should a trail be ordered when grouping its steps by character would break it? Say that Rosa
-gives the `llave`, Lucho trades it for the `remo`, and Rosa is then asked about the `remo`. Grouped,
-the trail would ask Lucho about the `llave` before it's learned. SPEC.md says that every trail works
-in order, so that wins: such a trail comes back to Rosa, and is grouped everywhere else. Sometimes
-another order of the characters would save coming back. That isn't tried, since the ticket sets
-their order.
+## Open questions
+None.
 
 ## Rules that must always hold
 1. A topic becomes known only through the opening scene, or a reply or a meeting that the player can
@@ -24,7 +19,7 @@ their order.
    teaches the same topics, and the first and the last stay where they are.
 8. A trail whose steps are already together by character, when they go by round and then by line,
    keeps that order. Rules 7 and 8 are about the steps before those heard together become one.
-9. A script is refused only for a fault that README.md or the first rule below names.
+9. A script is refused only for a lost heading, a `[` in a note or a fault in the first rule below.
 10. No control code or direction mark from a script is printed.
 
 ## Other rules
@@ -33,8 +28,9 @@ their order.
   such line is named on standard error.
 - A lost heading is looked for in the opening scene too, and a meeting's heading names its character
   as a reply's does. A malformed one names nobody. `Rosa: faro.` is refused if `faro.` is a topic.
-- A line is named once, as a lost heading if it also has a `[` in a note. The highlights on such a
-  line still count as the script's topics when lost headings are looked for.
+- A `[` in a note gets the script refused even if it's never closed. The line's highlights still
+  count as topics when lost headings are looked for. A line with both faults is named once, as a lost
+  heading.
 - A byte order mark at the start of any line is ignored, so files can be joined into one script, if
   each ends with a line break.
 - Invisible characters, such as a zero-width space or a control code, are ignored at a line's ends,

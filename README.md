@@ -95,9 +95,6 @@ Names and wordings are printed as the player sees them, so `[sala \#1]` is `sala
 the backslashes, so that it can be pasted into the script. Control codes and direction marks are left
 out everywhere.
 
-The script is replayed for each topic that's mentioned, so time grows with topics times replies:
-2,000 of each took 0.2 s, and 20,000 of each took about 30 s.
-
 ## Meetings
 
 In a script with no meeting, everyone can be asked from the start. With any meeting, a character can
@@ -157,13 +154,38 @@ Here Lucho needs Rosa's `llave`, and Rosa then needs his `remo`:
     6. Ask Rosa about remo: learn cueva (line 9)
 ```
 
+## Limits
+
+These can give a false trail, with no warning:
+- A lost heading isn't noticed if no other heading names its character, if one of its topics is
+  nowhere else, if it's a meeting with no topics, or if it's malformed, or if it's joined to a comment
+  or to another heading.
+- A note isn't noticed if its `#` has no whitespace before it or a digit after it, or if it's marked
+  another way, such as `//`.
+- A commented-out heading's dialogue, or a joined file's opening scene, goes to the heading above it.
+- `>> Rosa cueva`, with its colon lost, meets someone called `Rosa cueva`.
+- Any highlight makes a topic, even a typo, swapped halves or a stage direction such as `[ríe]`.
+- A line that starts with `#` is a comment, even `#1 en mi lista`. Write `\#` for dialogue.
+
+And these are smaller:
+- Real dialogue is refused if it reads as a lost heading, or has a `[` after a `#` such as the one in
+  `sala #B`. The message says how to mend it.
+- No other order of the characters is tried, even if one would save coming back to someone.
+- Advice misses a plural, a name that's wrapped over two lines, the other apostrophe (`O’Higgins` for
+  `O'Higgins`), a Turkish `ı` written as `I`, and a mention that overlaps a highlight, as in
+  `[llave] de oro`.
+- The script is replayed for each topic that's mentioned, so time grows with topics times replies.
+  2,000 of each took 0.2 s. 20,000 of each took about 30 s, or 100 s with 200 characters to meet.
+
 ## What's proved and what's tested
 
 These rules are proved for every run that finishes without a crash. They're about what the program
 works out. Printing it is only tested.
 
 Reading the script:
-- No line is lost or moved. A script is refused only if one of its lines is bad in itself.
+- No line is lost or moved.
+- A script is refused just if one of its lines is bad in itself, has a `[` in a note, or reads as a
+  heading whose character some real heading names and whose topics are all highlighted or needed.
 - Each heading makes one reply or one meeting, with that character and exactly those topics. Every
   reply needs a topic.
 - A highlight runs from a `[` to a `]` on one line of dialogue, with no bracket in between. Escaped
@@ -187,29 +209,35 @@ Trails:
   its last step teaches that topic or meets that character.
 - A trail works in order, even for a player who learns only the topics that its steps name. In a
   script with meetings, it meets each character before it asks them.
-- Each topic that a step names is highlighted in that scene, reply or meeting, with that wording and
-  on that line.
+- No trail has the same question or the same meeting twice.
+- Each topic that a step names is highlighted in that scene, reply or meeting, or in one that's heard
+  with it, with that wording and on that line.
 - Grouping a trail by character only reorders its steps. The first and the last stay in place, and
-  steps that are already all together by character keep their order.
+  steps that are already all together by character keep their order. This rule and the next are about
+  the steps before those that are heard together become one.
 - Grouping gives each character one visit, in the order of their last steps, if the whole trail
   works that way.
-- Choosing and grouping a trail's steps can't crash.
+- Choosing, grouping and merging a trail's steps can't crash.
 
 The proofs rely on these small rules, which are only tested:
 - Whether a line is a reply's heading, a meeting's heading, a comment, dialogue or bad, and how a
   heading splits into a character and topics (`lines.classify`).
+- Which part of a line of dialogue could be a heading, and whether it has a `[` in a note
+  (`lines.heading_in` and `refusals.has_mark_in_note`).
 - How a highlight splits at `|`, and when it counts as blank or as having too many `|`
   (`dialogue.mark_at` and `Mark.fault`).
 - Which spellings are the same topic or character, and how spaces are tidied in a name or a wording
   (`script.topic_key` and `single_spaced`).
-- Which characters are invisible, and so ignored by the three rules above (`visible`).
+- Which characters are invisible, and so ignored by the rules above (`visible`).
 
 Also only tested:
-- The report's text and the exit codes. That includes how names are spelled, the order of each list,
-  and the reason given for an unreachable reply or meeting.
-- Which of two equally early replies or meetings a trail takes, that it takes none twice, and that
-  it names only the topics that it uses.
-- That the trail that's printed is the grouped one, and the order of one character's steps in it.
+- The report's text and the exit codes. That includes how names are spelled, that no control code is
+  printed, the order of each list, and the reason given for a refusal or for an unreachable reply or
+  meeting.
+- Which of two equally early replies or meetings a trail takes, and that it names only the topics
+  that it uses.
+- That the trail that's printed is the grouped one, the order of one character's steps in it, and
+  where a step for several replies or meetings stands.
 - How a trail is grouped if it has to come back to anyone. It's still proved to work.
 - Finding forgotten highlights.
 - That the program finishes, and that the rest of it doesn't crash.
@@ -218,5 +246,7 @@ The tests draw games with and without meetings, with several spellings of each t
 replies of several lines that need up to five topics, and good and broken marks on the same line.
 Each section of their reports is compared with a slow model's, and a simulated player follows each
 printed trail to the letter. The trails are also tried on games that cross between four characters.
-Jumbles of brackets, bars and backslashes are compared with a slow reader. Every invisible character
-is tried at a line's ends and inside a name. test/large.sh runs the built program on large scripts.
+Jumbles of brackets, bars, backslashes and `#` are compared with slow readers, and the games' headings
+are lost in several ways. Every invisible character is tried at a line's ends and inside a name.
+Escapes and control codes are put in each kind of name that's printed, and the advice is pasted back.
+test/large.sh runs the built program on large scripts.
