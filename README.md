@@ -46,7 +46,7 @@ Espéralo allí a medianoche.
 | `\[`, `\]`, `\>`, `\#` | Ordinary punctuation |
 
 Case, extra spaces and invisible characters don't matter in a topic or in a character's name. Accents
-do: `papa` isn't `papá`.
+and punctuation do: `papa` isn't `papá`, and `O’Higgins` isn't `O'Higgins`.
 
 A script with a malformed heading is refused, with exit code 2 and each bad line named. So is one with
 either of these slips, which could give a false trail:
