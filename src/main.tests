@@ -2,8 +2,31 @@
 import server/scenarios { CommandResult, run_command, write_file }
 import ./games { Game, invisible_chars }
 
-fn with_tool(scene: fn()) {
-  scenarios.run(main, autostart: false, files: [("game.txt", "[a]\n> X: a\n")], scene)
+fn with_tool(scene: fn()) { scenarios.run(main, autostart: false, scene) }
+
+// Gives the script as a file, and then on standard input.
+fn expect_report(script: Str, exit_code: Int, stdout: Str) {
+  with_tool(() => {
+    write_file("guion.txt", script)
+    expect run_command("guion.txt") == CommandResult { exit_code, stdout }
+    expect run_command("-", input: script) == CommandResult { exit_code, stdout }
+  })
+}
+
+const nothing_to_mend =
+  "UNREACHABLE REPLIES (0)\n\nBROKEN HIGHLIGHTS (0)\n\nPROBABLY FORGOTTEN HIGHLIGHTS (0)\n"
+
+// The report has these trails, and its other sections are empty.
+fn expect_only_trails(script: Str, trails: Str) {
+  expect_report(script, 0, "{trails}\n\n{nothing_to_mend}")
+}
+
+// The script gets no report, and each of these lines is named with this message.
+fn expect_refusal(script: Str, lines: [Int], message: Str) {
+  stderr = lines.map(line => "keyword-trail: line {line}: {message}\n").join("")
+  with_tool(() => {
+    expect run_command("-", input: script) == CommandResult { exit_code: 2, stderr }
+  })
 }
 
 // Returns the lines under one of the report's titles.
@@ -53,12 +76,10 @@ test "the whole report" with scenarios {
       line 7: write [bote]? The player may not know it yet
 
     """
-  with_tool(() => {
-    expect run_command("-", input: input) == CommandResult { exit_code: 1, stdout: expected }
-  })
+  expect_report(input, 1, expected)
 }
 
-const caleta: [u8] = embed "../examples/caleta.txt"
+const caleta: Str = embed "../examples/caleta.txt"
 
 test "the example gets the report that README.md shows" with scenarios {
   expected = """
@@ -90,19 +111,7 @@ test "the example gets the report that README.md shows" with scenarios {
       line 8: write [llave]? The player never learns it
 
     """
-  with_tool(() => {
-    write_file("caleta.txt", caleta)
-    expect run_command("caleta.txt") == CommandResult { exit_code: 1, stdout: expected }
-  })
-}
-
-// Gives the script as a file, and then on standard input.
-fn expect_report(script: Str, exit_code: Int, stdout: Str) {
-  with_tool(() => {
-    write_file("guion.txt", script)
-    expect run_command("guion.txt") == CommandResult { exit_code, stdout }
-    expect run_command("-", input: script) == CommandResult { exit_code, stdout }
-  })
+  expect_report(caleta, 1, expected)
 }
 
 test "a report with meetings" with scenarios {
@@ -144,15 +153,8 @@ test "a report with meetings" with scenarios {
         2. Meet Doña Rosa
         3. Ask Doña Rosa about faro: learn cueva (line 5)
         4. Meet La Pincoya, knowing cueva
-
-    UNREACHABLE REPLIES (0)
-
-    BROKEN HIGHLIGHTS (0)
-
-    PROBABLY FORGOTTEN HIGHLIGHTS (0)
-
     """
-  expect_report(input, 0, expected)
+  expect_only_trails(input, expected)
 }
 
 test "a character's earliest meeting is the one in their trail" with scenarios {
@@ -185,15 +187,8 @@ test "a character's earliest meeting is the one in their trail" with scenarios {
       don lucho (round 1)
         1. Watch the opening scene: learn bote (line 1), faro (line 1)
         2. Meet don lucho, knowing bote + faro
-
-    UNREACHABLE REPLIES (0)
-
-    BROKEN HIGHLIGHTS (0)
-
-    PROBABLY FORGOTTEN HIGHLIGHTS (0)
-
     """
-  expect_report(input, 0, expected)
+  expect_only_trails(input, expected)
 }
 
 test "a misspelled character shows up, and so does one who's only found through their own reply"
@@ -367,15 +362,8 @@ test "a trail finishes with one character before it meets the next" with scenari
       Lucho (round 1)
         1. Watch the opening scene
         2. Meet Lucho
-
-    UNREACHABLE REPLIES (0)
-
-    BROKEN HIGHLIGHTS (0)
-
-    PROBABLY FORGOTTEN HIGHLIGHTS (0)
-
     """
-  expect_report(input, 0, expected)
+  expect_only_trails(input, expected)
 }
 
 test "steps are grouped in a script with no meeting, and topics are listed as they're then needed"
@@ -420,15 +408,8 @@ test "steps are grouped in a script with no meeting, and topics are listed as th
         4. Ask Rosa about faro: learn farero (line 3)
         5. Ask Rosa about farero: learn llave (line 9)
         6. Ask Pincoya about llave + mapa: learn Caleuche (line 11)
-
-    UNREACHABLE REPLIES (0)
-
-    BROKEN HIGHLIGHTS (0)
-
-    PROBABLY FORGOTTEN HIGHLIGHTS (0)
-
     """
-  expect_report(input, 0, expected)
+  expect_only_trails(input, expected)
 }
 
 test "characters go in the order of their last steps" with scenarios {
@@ -467,15 +448,8 @@ test "characters go in the order of their last steps" with scenarios {
       Rosa (round 1)
         1. Watch the opening scene
         2. Meet Rosa
-
-    UNREACHABLE REPLIES (0)
-
-    BROKEN HIGHLIGHTS (0)
-
-    PROBABLY FORGOTTEN HIGHLIGHTS (0)
-
     """
-  expect_report(input, 0, expected)
+  expect_only_trails(input, expected)
 }
 
 test "a character's spellings make one group, and each step keeps its own" with scenarios {
@@ -505,15 +479,8 @@ test "a character's spellings make one group, and each step keeps its own" with 
         2. Ask Dona Rosa about bote: learn remo (line 5)
         3. Ask Doña Rosa about faro: learn llave (line 3)
         4. Ask DOÑA ROSA about llave + remo: learn cueva (line 7)
-
-    UNREACHABLE REPLIES (0)
-
-    BROKEN HIGHLIGHTS (0)
-
-    PROBABLY FORGOTTEN HIGHLIGHTS (0)
-
     """
-  expect_report(input, 0, expected)
+  expect_only_trails(input, expected)
 }
 
 test "a meeting's trail is grouped too" with scenarios {
@@ -560,19 +527,11 @@ test "a meeting's trail is grouped too" with scenarios {
         4. Meet Lucho: learn bote (line 4)
         5. Ask Lucho about bote: learn remo (line 8)
         6. Meet La Pincoya, knowing remo + llave
-
-    UNREACHABLE REPLIES (0)
-
-    BROKEN HIGHLIGHTS (0)
-
-    PROBABLY FORGOTTEN HIGHLIGHTS (0)
-
     """
-  expect_report(input, 0, expected)
+  expect_only_trails(input, expected)
 }
 
-test "a character's two meetings come together, and the other sections are as they were"
-    with scenarios {
+test "a character's two meetings come together, in a script that has faults too" with scenarios {
   input = """
     Hay un [faro].
     >> Lucho: faro
@@ -686,15 +645,8 @@ test "replies that are heard together make one step" with scenarios {
         2. Ask Rosa about faro: learn remo (line 7), llave (line 3)
         3. Ask Rosa about niebla: learn mapa (line 5)
         4. Ask Lucho about remo + mapa + llave: learn cueva (line 9)
-
-    UNREACHABLE REPLIES (0)
-
-    BROKEN HIGHLIGHTS (0)
-
-    PROBABLY FORGOTTEN HIGHLIGHTS (0)
-
     """
-  expect_report(input, 0, expected)
+  expect_only_trails(input, expected)
 }
 
 test "meetings that are heard together make one step" with scenarios {
@@ -723,15 +675,8 @@ test "meetings that are heard together make one step" with scenarios {
       Rosa (round 1)
         1. Watch the opening scene
         2. Meet Rosa
-
-    UNREACHABLE REPLIES (0)
-
-    BROKEN HIGHLIGHTS (0)
-
-    PROBABLY FORGOTTEN HIGHLIGHTS (0)
-
     """
-  expect_report(input, 0, expected)
+  expect_only_trails(input, expected)
 }
 
 test "a step stands where the first of its replies does, even if the trail comes back"
@@ -801,6 +746,7 @@ test "a script with a meeting has MEETING TRAILS, even if nobody can be met" wit
 
 test "exit codes and errors" with scenarios {
   with_tool(() => {
+    write_file("game.txt", "[a]\n> X: a\n")
     expect run_command("game.txt").exit_code == 0
     expect run_command("-", input: "").exit_code == 0
 
@@ -820,29 +766,11 @@ test "exit codes and errors" with scenarios {
 
 test "a bracket in a heading's character is refused with its line" with scenarios {
   input = "Hay un [faro].\nY nada más.\n> Rosa [enojada: faro\nVete.\n"
-  with_tool(() => {
-    expect run_command("-", input: input) == CommandResult {
-      exit_code: 2,
-      stderr: "keyword-trail: line 3: a heading's character is written without [ or ]\n",
-    }
-  })
+  expect_refusal(input, [3], "a heading's character is written without [ or ]")
 }
 
 test "a meeting with a colon and no topic is refused with its line" with scenarios {
-  with_tool(() => {
-    expect run_command("-", input: "Hay un [faro].\n>> Rosa:\nHola.\n") == CommandResult {
-      exit_code: 2,
-      stderr: "keyword-trail: line 2: the heading is missing a topic\n",
-    }
-  })
-}
-
-// The script gets no report, and each of these lines is named with this message.
-fn expect_refusal(script: Str, lines: [Int], message: Str) {
-  stderr = lines.map(line => "keyword-trail: line {line}: {message}\n").join("")
-  with_tool(() => {
-    expect run_command("-", input: script) == CommandResult { exit_code: 2, stderr }
-  })
+  expect_refusal("Hay un [faro].\n>> Rosa:\nHola.\n", [2], "the heading is missing a topic")
 }
 
 const lost_heading =
@@ -906,15 +834,8 @@ test "what only resembles a heading or a note stays dialogue" with scenarios {
       remo (round 1)
         1. Watch the opening scene: learn faro (line 1)
         2. Ask Rosa about faro: learn remo (line 7)
-
-    UNREACHABLE REPLIES (0)
-
-    BROKEN HIGHLIGHTS (0)
-
-    PROBABLY FORGOTTEN HIGHLIGHTS (0)
-
     """
-  expect_report(input, 0, expected)
+  expect_only_trails(input, expected)
 }
 
 test "an escaped >> starts no meeting" with scenarios {
@@ -926,17 +847,8 @@ test "an escaped >> starts no meeting" with scenarios {
       bote (round 1)
         1. Watch the opening scene: learn faro (line 1)
         2. Ask Rosa about faro: learn bote (line 3)
-
-    UNREACHABLE REPLIES (0)
-
-    BROKEN HIGHLIGHTS (0)
-
-    PROBABLY FORGOTTEN HIGHLIGHTS (0)
-
     """
-  with_tool(() => {
-    expect run_command("-", input: input) == CommandResult { exit_code: 0, stdout: expected }
-  })
+  expect_only_trails(input, expected)
 }
 
 test "a script can't send control codes to the terminal" with scenarios {
