@@ -1,12 +1,9 @@
 import cli
 import io
 import printf
-import ./mentions
-import ./parser { Parsed }
-import ./questions { Questions }
+import ./parser
 import ./report
-import ./rounds { Progress }
-import ./script { opening_scene }
+import ./rounds
 
 // Reads an adventure game's dialogue, and works out which conversations can ever be reached.
 //
@@ -18,29 +15,6 @@ data Options {
 }
 
 Options is cli.Cli { script as "SCRIPT" }
-
-fn print_report<E>(parsed: Parsed, progress: Progress, print: fn(Str) fails E) {
-  // The report is about the whole game, with nothing unearned and nothing left out.
-  proved require rounds.is_earned(parsed.script, progress)
-  proved require rounds.is_prompt(parsed.script, progress)
-  proved require rounds.is_finished(parsed.script, progress)
-  proved require progress.heard_in[opening_scene] == 0
-
-  questions = Questions(parsed.script)
-  report.print_trails(parsed.script, progress, questions, print)
-  print("")
-  if parsed.script.has_meetings {
-    report.print_meeting_trails(parsed.script, progress, questions, print)
-    print("")
-  }
-
-  report.print_unreachable(parsed.script, progress, print)
-  print("")
-  report.print_broken_marks(parsed.broken_marks, print)
-  print("")
-  forgotten = mentions.find_forgotten(parsed.script, parsed.plain_texts, progress, questions)
-  report.print_mentions(parsed.script, progress, forgotten, print)
-}
 
 fn main() -> u8 {
   options = cli.read<Options>("keyword-trail") catch e { return cli.report(e) }
@@ -57,7 +31,7 @@ fn main() -> u8 {
   }
 
   progress = rounds.play(parsed.script)
-  io.with_stdout(add => print_report(parsed, progress, line => {
+  io.with_stdout(add => report.print_report(parsed, progress, line => {
     add(printf.replace_control_chars(line))
     add("\n")
   })) catch e {

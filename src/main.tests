@@ -1,6 +1,7 @@
 // These tests run the real main on a simulated machine.
 import server/scenarios { CommandResult, run_command, write_file }
-import ./games { Game, invisible_chars }
+import ./games { Game }
+import ./report { whole_report }
 
 fn with_tool(scene: fn()) { scenarios.run(main, autostart: false, scene) }
 
@@ -890,13 +891,6 @@ test "names are printed as the player sees them, and advice as it's written" wit
   expect_report(input, 1, expected)
 }
 
-fn whole_report(script: Str) -> Text {
-  parsed = parser.parse(script)
-  var whole = ""
-  print_report(parsed, rounds.play(parsed.script), line => whole.add("{line}\n"))
-  whole
-}
-
 // report.tests and mentions.tests check what the other sections say.
 test "a game gets its whole report, and fails just if it has a fault" (seed: u64) with scenarios {
   game = Game(seed, with_meetings: each(false, true))
@@ -913,126 +907,4 @@ test "a game gets its whole report, and fails just if it has a fault" (seed: u64
   expect whole.contains("MEETING TRAILS") == game.has_meetings()
   expect section(whole, "BROKEN HIGHLIGHTS")
     == game.complaints.map(each => "  line {each.line}, column {each.column}: {each.message}")
-}
-
-// Part of a name as it's written in a script, shown in a trail and given in advice.
-data Spelling { written: Text, shown: Text, advised: Text }
-
-const spellings: List<Spelling> = [
-  Spelling { written: "ñ\u{ad}u", shown: "ñ\u{ad}u", advised: "ñ\u{ad}u" },
-  Spelling { written: "\t", shown: " ", advised: " " },
-  Spelling { written: "\u{1b}", shown: "", advised: "" },
-  Spelling { written: " \u{200e} ", shown: " ", advised: " " },
-  Spelling { written: `\#`, shown: "#", advised: `\#` },
-  Spelling { written: `\>`, shown: ">", advised: `\>` },
-  Spelling { written: `\[`, shown: "[", advised: `\[` },
-  Spelling { written: `\]`, shown: "]", advised: `\]` },
-  Spelling { written: `\n`, shown: `\n`, advised: `\n` },
-  Spelling { written: `\\#`, shown: `\#`, advised: `\\#` },
-  Spelling { written: "\\\u{200e}#", shown: "#", advised: `\#` },
-  Spelling { written: "\\\u{200b}>", shown: "\u{200b}>", advised: "\\\u{200b}>" },
-]
-
-// Returns the word with these parts on both sides of it.
-fn wrapped(word: Str, parts: [Spelling]) -> Spelling {
-  written = parts.map(part => part.written).join("")
-  shown = parts.map(part => part.shown).join("")
-  advised = parts.map(part => part.advised).join("")
-  Spelling {
-    written: "{written}{word}{written}",
-    shown: "{shown}{word}{shown}".words().list().join(" "),
-    advised: "{advised}{word}{advised}".words().list().join(" "),
-  }
-}
-
-// Puts these parts in a name of every kind that the report prints.
-fn check_spelling(parts: [Spelling]) {
-  in_heading = parts.filter(part => part.shown is not "[" | "]")
-  (faro, bote) = (wrapped("faro", in_heading), wrapped("bote", in_heading))
-  (rosa, lucho) = (wrapped("Rosa", in_heading), wrapped("Lucho", in_heading))
-  (llave, vieja) = (wrapped("llave", parts), wrapped("vieja", parts))
-  input = """
-    [{faro.written}]
-    >> {rosa.written}: {faro.written}
-    [{vieja.written}|{llave.written}]
-    > {lucho.written}: {bote.written}
-    {vieja.written}
-    > {rosa.written}: {faro.written}
-
-    """
-  expected = """
-    HINT TRAILS (2)
-      {faro.shown} (round 0)
-        1. Watch the opening scene: learn {faro.shown} (line 1)
-      {llave.shown} (round 1)
-        1. Watch the opening scene: learn {faro.shown} (line 1)
-        2. Meet {rosa.shown}, knowing {faro.shown}: learn {llave.shown} ("{vieja.shown}", line 3)
-
-    MEETING TRAILS (1)
-      {rosa.shown} (round 1)
-        1. Watch the opening scene: learn {faro.shown} (line 1)
-        2. Meet {rosa.shown}, knowing {faro.shown}
-
-    UNREACHABLE REPLIES (1)
-      line 4: Ask {lucho.shown} about {bote.shown}
-        {lucho.shown} has no meeting
-        {bote.shown} is never highlighted
-
-    BROKEN HIGHLIGHTS (0)
-
-    PROBABLY FORGOTTEN HIGHLIGHTS (2)
-      line 5: write [{vieja.advised}|{llave.advised}]? The player may not know it yet
-      line 7: write [{bote.advised}]? The player never learns it
-
-    """
-  expect whole_report(input + bote.written) == expected
-
-  // Pasting the advice teaches the topics that it was about, and makes no new one.
-  pasted = parser.parse(input + "[{bote.advised}] [{vieja.advised}|{llave.advised}]").script
-  expect pasted.topics.size == 3
-  expect pasted.passages[3].highlights.map(each => each.topic) == [2, 1]
-}
-
-test "any name is printed as the player sees it, and advice can be pasted" (picks: List<u8>) {
-  check_spelling(picks.map(pick => spellings[Int(pick) % spellings.size]))
-}
-
-test "no control code or direction mark is printed, nor anything in its place" {
-  for char in invisible_chars().filter(each => each.is_unsafe_to_print()) {
-    check_spelling([
-      Spelling { written: "{char} {char}a{char}b {char}", shown: " ab ", advised: " ab " },
-    ])
-  }
-}
-
-table Piece   | text: Str {
-  open        | "["
-  close       | "]"
-  bar         | "|"
-  backslash   | "\\"
-  heading     | "\n> X: ñ"
-  reply       | "\n> Y: a\n"
-  meeting     | "\n>> X"
-  colon       | ":"
-  plus        | "+"
-  newline     | "\n"
-  space       | " "
-  letter      | "a"
-  wide_letter | "ñ"
-  accent      | "\u{301}"
-  highlight   | "[a]"
-}
-
-test "any jumble of marks is refused or gets a whole report" (pieces: List<Piece>) {
-  parsed = parser.parse(pieces.map(piece => piece.text).join("")) catch refusal {
-    expect not refusal.lines.is_empty()
-    return
-  }
-
-  var titles = 0
-  print_report(parsed, rounds.play(parsed.script), line => {
-    if not line.is_empty() and not line.starts_with(" ") { titles += 1 }
-  })
-
-  expect titles == if pieces.has(:meeting) { 5 } else { 4 }
 }

@@ -2,7 +2,7 @@
 import unicode
 import ./hints { Step }
 import ./mentions { Mention }
-import ./parser { BrokenMark }
+import ./parser { BrokenMark, Parsed }
 import ./questions { Questions }
 import ./rounds { Progress }
 import ./script { CharacterId, Highlight, Passage, Script, opening_scene, single_spaced, topic_key }
@@ -36,6 +36,29 @@ fn as_shown(text: Str) -> Text {
   }
 
   shown
+}
+
+pub fn print_report<E>(parsed: Parsed, progress: Progress, print: fn(Str) fails E) {
+  // The report is about the whole game, with nothing unearned and nothing left out.
+  proved require rounds.is_earned(parsed.script, progress)
+  proved require rounds.is_prompt(parsed.script, progress)
+  proved require rounds.is_finished(parsed.script, progress)
+  proved require progress.heard_in[opening_scene] == 0
+
+  questions = Questions(parsed.script)
+  print_trails(parsed.script, progress, questions, print)
+  print("")
+  if parsed.script.has_meetings {
+    print_meeting_trails(parsed.script, progress, questions, print)
+    print("")
+  }
+
+  print_unreachable(parsed.script, progress, print)
+  print("")
+  print_broken_marks(parsed.broken_marks, print)
+  print("")
+  forgotten = mentions.find_forgotten(parsed.script, parsed.plain_texts, progress, questions)
+  print_mentions(parsed.script, progress, forgotten, print)
 }
 
 // Lists the topics in the order that they're learned.

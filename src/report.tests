@@ -1,8 +1,14 @@
 import ./games { Game, Mark, Player, Scene, Word }
-import ./parser
 
 fn draw_game(seed: u64, is_errand: Bool, with_meetings: Bool) -> Game {
   if is_errand { Game.errand(seed, with_meetings) } else { Game(seed, with_meetings) }
+}
+
+pub fn whole_report(script: Str) -> Text {
+  parsed = parser.parse(script)
+  var whole = ""
+  print_report(parsed, rounds.play(parsed.script), line => whole.add("{line}\n"))
+  whole
 }
 
 fn trail_lines(game: Game) -> List<Text> {
@@ -286,4 +292,36 @@ test "each unreachable reply is listed with all that it lacks" (seed: u64) {
   var lines = List<Text>()
   print_unreachable(parsed.script, rounds.play(parsed.script), line => lines.push(line))
   expect lines == expected
+}
+
+table Piece   | text: Str {
+  open        | "["
+  close       | "]"
+  bar         | "|"
+  backslash   | "\\"
+  heading     | "\n> X: ñ"
+  reply       | "\n> Y: a\n"
+  meeting     | "\n>> X"
+  colon       | ":"
+  plus        | "+"
+  newline     | "\n"
+  space       | " "
+  letter      | "a"
+  wide_letter | "ñ"
+  accent      | "\u{301}"
+  highlight   | "[a]"
+}
+
+test "any jumble of marks is refused or gets a whole report" (pieces: List<Piece>) {
+  parsed = parser.parse(pieces.map(piece => piece.text).join("")) catch refusal {
+    expect not refusal.lines.is_empty()
+    return
+  }
+
+  var titles = 0
+  print_report(parsed, rounds.play(parsed.script), line => {
+    if not line.is_empty() and not line.starts_with(" ") { titles += 1 }
+  })
+
+  expect titles == if pieces.has(:meeting) { 5 } else { 4 }
 }
