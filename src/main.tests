@@ -116,6 +116,37 @@ test "the example gets the report that README.md shows" with scenarios {
   expect_report(caleta, 1, expected)
 }
 
+test "each kind of broken highlight is listed with its line and column" with scenarios {
+  input = """
+    El [faro y la [llave].
+    > Rosa: llave
+    Nada] de [] ni [a| ] ni [a|b|c].
+    > Rosa: faro
+
+    """
+  expected = """
+    HINT TRAILS (1)
+      llave (round 0)
+        1. Watch the opening scene: learn llave (line 1)
+
+    UNREACHABLE REPLIES (1)
+      line 4: Ask Rosa about faro
+        faro is never highlighted
+
+    BROKEN HIGHLIGHTS (5)
+      line 1, column 4: this [ is never closed
+      line 3, column 5: this ] closes nothing
+      line 3, column 10: this highlight has a blank wording or topic
+      line 3, column 16: this highlight has a blank wording or topic
+      line 3, column 25: this highlight has more than one |
+
+    PROBABLY FORGOTTEN HIGHLIGHTS (1)
+      line 1: write [faro]? The player never learns it
+
+    """
+  expect_report(input, 1, expected)
+}
+
 test "exit codes and errors" with scenarios {
   with_tool(() => {
     write_file("game.txt", "[a]\n> X: a\n")

@@ -94,3 +94,76 @@ test "advice names the topic that a mention is spelled as" with scenarios {
     """
   expect_report(input, 1, expected)
 }
+
+test "a mention that is spelled as no topic goes to the first that it fits" with scenarios {
+  input = """
+    [faro]
+    > Rosa: faro
+    Es del [Sr.Pérez].
+    > Lucho: faro
+    Busca al Sr . Pérez, o al SR. PÉREZ.
+    > Pincoya: Sr. Pérez
+
+    """
+  expected = """
+    HINT TRAILS (2)
+      faro (round 0)
+        1. Watch the opening scene: learn faro (line 1)
+      Sr.Pérez (round 1)
+        1. Watch the opening scene: learn faro (line 1)
+        2. Ask Rosa about faro: learn Sr.Pérez (line 3)
+
+    UNREACHABLE REPLIES (1)
+      line 6: Ask Pincoya about Sr. Pérez
+        Sr. Pérez is never highlighted
+
+    BROKEN HIGHLIGHTS (0)
+
+    PROBABLY FORGOTTEN HIGHLIGHTS (2)
+      line 5: write [Sr . Pérez|Sr.Pérez]? The player may not know it yet
+      line 5: write [SR. PÉREZ]? The player never learns it
+
+    """
+  expect_report(input, 1, expected)
+}
+
+test "advice covers a long wording and the longest name, but not a short wording or a plural"
+    with scenarios {
+  input = """
+    Hay un [faro] y un [bote].
+    > Rosa: faro
+    Busca a [mi compadre|farero], y a [ella|Pincoya]. Toma la [llave].
+    > Lucho: bote
+    Ella y Mi Compadre perdieron la llave del faro. Pregunta al farero por las llaves.
+    > Lucho: llave del faro
+
+    """
+  expected = """
+    HINT TRAILS (5)
+      faro (round 0)
+        1. Watch the opening scene: learn faro (line 1)
+      bote (round 0)
+        1. Watch the opening scene: learn bote (line 1)
+      farero (round 1)
+        1. Watch the opening scene: learn faro (line 1)
+        2. Ask Rosa about faro: learn farero ("mi compadre", line 3)
+      Pincoya (round 1)
+        1. Watch the opening scene: learn faro (line 1)
+        2. Ask Rosa about faro: learn Pincoya ("ella", line 3)
+      llave (round 1)
+        1. Watch the opening scene: learn faro (line 1)
+        2. Ask Rosa about faro: learn llave (line 3)
+
+    UNREACHABLE REPLIES (1)
+      line 6: Ask Lucho about llave del faro
+        llave del faro is never highlighted
+
+    BROKEN HIGHLIGHTS (0)
+
+    PROBABLY FORGOTTEN HIGHLIGHTS (2)
+      line 5: write [Mi Compadre|farero]? The player may not know it yet
+      line 5: write [llave del faro]? The player never learns it
+
+    """
+  expect_report(input, 1, expected)
+}

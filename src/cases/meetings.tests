@@ -80,6 +80,29 @@ test "a character's earliest meeting is the one in their trail" with scenarios {
 }
 
 test "a script with a meeting has MEETING TRAILS, even if nobody can be met" with scenarios {
+  input = """
+    >> Rosa: faro
+    > Rosa: faro
+
+    """
+  expected = """
+    HINT TRAILS (0)
+
+    MEETING TRAILS (0)
+
+    UNREACHABLE REPLIES (2)
+      line 1: Meet Rosa, knowing faro
+        faro is never highlighted
+      line 2: Ask Rosa about faro
+        Rosa has only unreachable meetings, first on line 1
+        faro is never highlighted
+
+    BROKEN HIGHLIGHTS (0)
+
+    PROBABLY FORGOTTEN HIGHLIGHTS (0)
+
+    """
+  expect_report(input, 1, expected)
   with_tool(() => {
     result = run_command("-", input: ">> X: a")
     expect result.exit_code == 1

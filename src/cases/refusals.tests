@@ -1,6 +1,6 @@
 // Which scripts the command refuses, and with what message.
-import server/scenarios
-import ../main { expect_only_trails, expect_refusal }
+import server/scenarios { CommandResult, run_command }
+import ../main { expect_only_trails, expect_refusal, with_tool }
 
 const lost_heading =
   "this reads like a heading: put it on its own line after >, or else end it with a full stop"
@@ -50,6 +50,19 @@ test "a note that holds a highlight is refused with its line" with scenarios {
     > Lucho: llave
     """
   expect_refusal(input, [3], mark_in_note)
+}
+
+test "faults of every kind are named in one run" with scenarios {
+  input = "> Rosa faro\n> Lucho: bote\nLucho: bote\nHola. # dar el [remo\n"
+  stderr = """
+    keyword-trail: line 1: a heading needs a colon, as in `> Rosa: faro`
+    keyword-trail: line 3: {lost_heading}
+    keyword-trail: line 4: {mark_in_note}
+
+    """
+  with_tool(() => {
+    expect run_command("-", input: input) == CommandResult { exit_code: 2, stderr }
+  })
 }
 
 test "what only resembles a heading or a note stays dialogue" with scenarios {

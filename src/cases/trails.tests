@@ -285,6 +285,44 @@ test "a trail that wouldn't work with one visit each comes back to a character" 
   })
 }
 
+test "no other order of the characters is tried, even if it would save coming back" with scenarios {
+  input = """
+    [faro]
+    > Rosa: faro
+    [llave]
+    > Lucho: llave
+    [remo]
+    > Rosa: llave
+    [mapa]
+    > Pincoya: remo + mapa
+    [cueva]
+
+    """
+  expected = """
+    HINT TRAILS (5)
+      faro (round 0)
+        1. Watch the opening scene: learn faro (line 1)
+      llave (round 1)
+        1. Watch the opening scene: learn faro (line 1)
+        2. Ask Rosa about faro: learn llave (line 3)
+      remo (round 2)
+        1. Watch the opening scene: learn faro (line 1)
+        2. Ask Rosa about faro: learn llave (line 3)
+        3. Ask Lucho about llave: learn remo (line 5)
+      mapa (round 2)
+        1. Watch the opening scene: learn faro (line 1)
+        2. Ask Rosa about faro: learn llave (line 3)
+        3. Ask Rosa about llave: learn mapa (line 7)
+      cueva (round 3)
+        1. Watch the opening scene: learn faro (line 1)
+        2. Ask Rosa about faro: learn llave (line 3)
+        3. Ask Lucho about llave: learn remo (line 5)
+        4. Ask Rosa about llave: learn mapa (line 7)
+        5. Ask Pincoya about remo + mapa: learn cueva (line 9)
+    """
+  expect_only_trails(input, expected)
+}
+
 test "replies that are heard together make one step" with scenarios {
   input = """
     [faro] y [niebla]
