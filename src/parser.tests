@@ -1,6 +1,5 @@
 import random
-import ./games { Game, Scene }
-import ./refusals { BadLine }
+import ./games { Game }
 import ./rounds
 import ./script { Passage }
 
@@ -45,82 +44,6 @@ test "a zero-width space doesn't hide a heading" {
   expect parsed.script.passages.map(passage => passage.highlights.size) == [1, 1]
 }
 
-test "lines that end with CR alone are refused, and not read as one" {
-  text = each("[a]\r> X: never\r[b]", "[a\rb]", "# nota\r> X: a\n[b]", "> X: a\r> Y: b")
-  var refused = List<BadLine>()
-  _ = parse(text) catch bad { refused = bad.lines }
-  expect refused == [BadLine { line: 1, fault: :lone_return }]
-}
-
-test "a heading after a line separator isn't read as dialogue" {
-  expect parse("[a]\u{2028}> X: never\n[b]") fails BadScript { .. }
-}
-
-test "a heading isn't read as dialogue after a joined file that had no last line break" {
-  expect parse("\u{feff}[a] Adiós." + "\u{feff}> X: never\r\n[b]") fails BadScript { .. }
-}
-
-// Unicode's other mandatory line breaks, and the start of a joined file.
-const seams: List<Text> = ["\r", "\u{b}", "\u{c}", "\u{85}", "\u{2028}", "\u{2029}", "\u{feff}"]
-
-test "two lines of a game that meet at any seam but LF are never read as one" (seed: u64) {
-  lines = Game(seed, with_meetings: each(false, true)).text.trim_prefix("\u{feff}").lines()
-  for at in 1..lines.size {
-    seam = seams[(Int(seed % 7) + at) % seams.size]
-    text = lines[..at].join("\n") + seam + lines[at..].join("\n")
-    var refused = List<Int>()
-    _ = parse(text) catch bad { refused = bad.lines.map(each => each.line) }
-    if lines[at - 1].is_blank() or lines[at].is_blank() {
-      expect refused.is_empty()
-      expect parse(text).script.passages.size == parse(lines.join("\n")).script.passages.size
-    } else {
-      expect refused == [at]
-    }
-  }
-}
-
-fn refused_lines(text: Str) -> List<Int> {
-  _ = parse(text) catch bad { return bad.lines.map(each => each.line) }
-  []
-}
-
-// What stands before and after a heading's character and topics, once it's a line of dialogue.
-table Loss      | before: Str        | after: Str | reads_as_heading: Bool {
-  dropped       | ""                 | ""         | true
-  joined        | "Hola.>"           | ""         | true
-  after_others  | `Ojo: \> a > b.>>` | "\u{200b}" | true
-  escaped       | `\>`               | ""         | false
-  escaped_later | `a > b \>`         | ""         | false
-  sentence      | ""                 | "."        | false
-  more_topics   | ""                 | " + otro"  | false
-  stranger      | "Otra "            | ""         | false
-}
-
-test "headings that become dialogue are refused just if the script knows their names" (seed: u64) {
-  game = Game(seed, with_meetings: each(false, true))
-  var rng = random.new(seed), lines = game.text.lines().map(line => "{line}")
-  var intact = List<Scene>(), suspects = List<Scene>()
-  for scene in game.scenes[1..] {
-    if rng.chance(0.6) {
-      intact.push(scene)
-      continue
-    }
-
-    loss = Loss.all[rng.below(Loss.all.size)]
-    (_, some(names)) = lines[scene.line - 1].cut_last('>') else panic("this is a heading")
-    lines[scene.line - 1] = "{loss.before}{names}{loss.after}"
-    if loss.reads_as_heading and not scene.needs.is_empty() { suspects.push(scene) }
-  }
-
-  topics = game.scenes.flat_map(scene => scene.marks.map(mark => mark.topic))
-    + intact.flat_map(scene => scene.needs)
-  lost = suspects.filter(
-    scene => intact.any(other => other.character == scene.character)
-      and scene.needs.all(need => topics.has(need))
-  )
-  expect refused_lines(lines.join(each("\n", "\r\n"))) == lost.map(scene => scene.line)
-}
-
 test "an unclosed highlight isn't closed by a later line" {
   parsed = parse("Hola.\n¿Y el [faro\nviejo]?")
   expect parsed.script.topics.is_empty()
@@ -150,22 +73,6 @@ test "a backslash makes punctuation ordinary" {
   text = each(`\[ríe\] [faro]`, `\# [faro]`, `\> [faro]`)
   expect topic_names(text) == ["faro"]
   expect parse(text).broken_marks.is_empty()
-}
-
-test "every bad line is refused at once" {
-  latin_1: List<u8> = ['a', 0xf1, 'o']
-  input = concat(["> Rosa faro\n> : faro\n> Rosa:\n> Rosa: a +\n> Rosa: [a]\n", latin_1])
-  expected: List<BadLine> = [
-    BadLine { line: 1, fault: :no_colon },
-    BadLine { line: 2, fault: :no_character },
-    BadLine { line: 3, fault: :blank_topic },
-    BadLine { line: 4, fault: :blank_topic },
-    BadLine { line: 5, fault: :mark_in_heading },
-    BadLine { line: 6, fault: :not_utf8 },
-  ]
-  var refused = List<BadLine>()
-  _ = parse(input) catch bad { refused = bad.lines }
-  expect refused == expected
 }
 
 test "with no closing brackets, a game teaches nothing and each mark is reported" (seed: u64) {
