@@ -58,14 +58,14 @@ pub data Game {
   complaints: List<Complaint> = [],
 }
 
-type Writer { rng: Rng, game: Game = Game {}, line: Int = 0 }
+type Writer { rng: Rng, draws_spaces: Bool = true, game: Game = Game {}, line: Int = 0 }
 
 // Even with meetings allowed, a few games have none.
 pub fn Game.new(seed: u64, with_meetings: Bool = false) -> Game {
   var writer = Writer { rng: random.new(seed) }
   writer.add_scene(Scene {})
   for _ in 0..writer.rng.below(if with_meetings { 16 } else { 12 }) {
-    scene = writer.add_heading(with_meetings and writer.rng.chance(0.35))
+    scene = writer.draw_heading(with_meetings and writer.rng.chance(0.35))
     writer.add_scene(scene)
   }
 
@@ -80,7 +80,7 @@ const villagers: List<Word> = [:rosa, :old_man, :father, :potato]
 // A game with long trails that cross between four characters. Each scene teaches a new topic, and
 // some repeat an earlier heading.
 pub fn Game.errand(seed: u64, with_meetings: Bool) -> Game {
-  var writer = Writer { rng: random.new(seed) }
+  var writer = Writer { rng: random.new(seed), draws_spaces: false }
   writer.add_lesson(Scene {}, Word.all[0])
   for at in 1..Word.all.size {
     character = writer.phrase(villagers)
@@ -96,18 +96,7 @@ pub fn Game.errand(seed: u64, with_meetings: Bool) -> Game {
     )
     if earlier is some(twin) and writer.rng.chance(0.3) { needs = twin.needs.reversed() }
 
-    arrow = if is_meeting { ">>" } else { ">" }
-    topics = if needs.is_empty() { "" } else { ": {needs.map(need => need.lower).join(" + ")}" }
-    writer.game.text.add("{arrow} {character.spelled}{topics}\n")
-    writer.line += 1
-    scene = Scene {
-      is_meeting,
-      character: character.word,
-      spelled: character.spelled,
-      line: writer.line,
-      needs,
-    }
-
+    scene = writer.add_heading(is_meeting, character, needs, needs.map(need => " {need.lower} "))
     writer.add_lesson(scene, Word.all[at])
   }
 
@@ -137,13 +126,12 @@ fn Writer.name(edit self, words: [Word]) -> Phrase {
 }
 
 fn Writer.spaced(edit self, text: Str) -> Text {
-  if @rng.chance(0.3) { " {text.replace(" ", "\u{a0}\t")}  " } else { text }
+  if @draws_spaces and @rng.chance(0.3) { " {text.replace(" ", "\u{a0}\t")}  " } else { text }
 }
 
 // Most needs are highlighted further up, or few replies would be reachable. With only two
 // characters, some scenes have the same heading.
-fn Writer.add_heading(edit self, is_meeting: Bool) -> Scene {
-  @line += 1
+fn Writer.draw_heading(edit self, is_meeting: Bool) -> Scene {
   character = @phrase(cast)
   taught = Set.of(@game.scenes.flat_map(scene => scene.marks.map(mark => mark.topic))).keys()
   var needs = List<Word>(), names = List<Text>()
@@ -155,6 +143,18 @@ fn Writer.add_heading(edit self, is_meeting: Bool) -> Scene {
     names.push(@spaced(name.spelled))
   }
 
+  @add_heading(is_meeting, character, needs, names)
+}
+
+// The names are the needs as they're to be written, which may repeat one.
+fn Writer.add_heading(
+  edit self,
+  is_meeting: Bool,
+  character: Phrase,
+  needs: [Word],
+  names: [Text],
+) -> Scene {
+  @line += 1
   arrow = if is_meeting { ">>" } else { ">" }
   topics = if names.is_empty() { "" } else { ":{names.join("+")}" }
   heading = "{@spaced(arrow)}{@spaced(character.spelled)}{topics}\n"
