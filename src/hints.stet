@@ -2,7 +2,7 @@
 part proofs/hints
 
 import ./questions { QuestionId, Questions, are_heard_together }
-import ./rounds { Lesson, Progress }
+import ./rounds { Hearing, Progress }
 import ./script { CharacterId, Highlight, PassageId, Script, TopicId, opening_scene }
 import ./trails { Goal }
 import ./visits
@@ -98,7 +98,7 @@ pub fn first_of_each_topic(highlights: [Highlight]) -> Map<TopicId, Highlight> {
 }
 
 // Returns the characters who can be met, by the round and then the line of their earliest meeting.
-pub fn in_meeting_order(progress: Progress) -> List<(CharacterId, Lesson)> {
+pub fn in_meeting_order(progress: Progress) -> List<(CharacterId, Hearing)> {
   claim every (character, first) in result {
     character < progress.meetings.size and progress.meetings[character] == first
   }
@@ -107,7 +107,7 @@ pub fn in_meeting_order(progress: Progress) -> List<(CharacterId, Lesson)> {
     if meeting is some(first) { result.has((character, first)) }
   }
 
-  var met = List<(CharacterId, Lesson)>()
+  var met = List<(CharacterId, Hearing)>()
   for character, meeting in progress.meetings {
     if meeting is some(first) { met.push((character, first)) }
   }
@@ -171,7 +171,7 @@ proof fn named_steps_can_be_followed(
   script: Script,
   progress: Progress,
   questions: Questions,
-  trail: [Lesson],
+  trail: [Hearing],
   steps: [Step],
   goal: Goal,
 ) {
@@ -198,8 +198,8 @@ fn without_repeats(
   script: Script,
   progress: Progress,
   questions: Questions,
-  trail: [Lesson],
-) -> List<Lesson> {
+  trail: [Hearing],
+) -> List<Hearing> {
   proved require rounds.is_earned(script, progress), questions.are_of(script)
   proved require visits.is_in_order(script, progress, trail)
   claim is_in_order(script, progress, questions, result)
@@ -208,7 +208,7 @@ fn without_repeats(
   claim if is_first_to_ask(questions, trail, trail.size - 1) { result.last() == trail.last() }
   claim never panics
 
-  var kept = List<Lesson>(), asked = Set<QuestionId>()
+  var kept = List<Hearing>(), asked = Set<QuestionId>()
   asked.reserve(trail.size)
   for done, step in trail {
     // Each step so far is stood for by one that's kept, so those can be taken in order.
@@ -230,7 +230,7 @@ fn without_repeats(
 }
 
 // Returns the topics that the trail's steps need, in that order, and then the goal's.
-fn useful_topics(script: Script, trail: [Lesson], goal: Goal) -> List<TopicId> {
+fn useful_topics(script: Script, trail: [Hearing], goal: Goal) -> List<TopicId> {
   proved require every step in trail { step.passage < script.passages.size }
   claim if goal is :learn(topic) { result.has(topic) }
   claim every step in trail {

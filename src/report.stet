@@ -106,8 +106,8 @@ pub fn print_meeting_trails<E>(
 fn print_steps<E>(script: Script, actions: [Text], steps: [Step], print: fn(Str) fails E) {
   for index, step in steps {
     learned = step.learned.map(highlight => describe_highlight(script, highlight))
-    lesson = if learned.is_empty() { "" } else { ": learn {learned.join(", ")}" }
-    print("    {index + 1}. {actions[step.passage]}{lesson}")
+    gain = if learned.is_empty() { "" } else { ": learn {learned.join(", ")}" }
+    print("    {index + 1}. {actions[step.passage]}{gain}")
   }
 }
 

@@ -5,13 +5,13 @@ part proofs/rounds
 
 import ./script { CharacterId, Passage, PassageId, Script, TopicId, opening_scene }
 
-// Where and when a topic is first learned, or a character first met.
-pub data Lesson { passage: PassageId, round: Int }
+// A passage, and the round in which it's heard.
+pub data Hearing { passage: PassageId, round: Int }
 
 pub data Progress {
-  lessons: List<Lesson?>,   // For each topic.
-  meetings: List<Lesson?>,  // For each character.
-  heard_in: List<Int?>,     // The round of each passage.
+  lessons: List<Hearing?>,   // Where each topic is first learned.
+  meetings: List<Hearing?>,  // Where each character is first met.
+  heard_in: List<Int?>,      // The round of each passage.
 }
 
 pub fn Progress.knows(self, topic: TopicId) -> Bool { @lessons[topic] is not none }
@@ -26,8 +26,8 @@ pub spec fn fits(script: Script, progress: Progress) -> Bool {
     and progress.heard_in.size == script.passages.size
 }
 
-pub spec fn came_before(lessons: [Lesson?], id: Size, round: Int) -> Bool {
-  id < lessons.size and lessons[id] is some(lesson) and lesson.round < round
+pub spec fn came_before(hearings: [Hearing?], id: Size, round: Int) -> Bool {
+  id < hearings.size and hearings[id] is some(hearing) and hearing.round < round
 }
 
 pub spec fn is_ready(script: Script, progress: Progress, passage: Passage, round: Int) -> Bool {
@@ -51,10 +51,10 @@ pub spec fn is_earned(script: Script, progress: Progress) -> Bool {
       }
     })
     and (every character, met in progress.meetings {
-      if met is some(lesson) {
-        lesson.passage < script.passages.size
-          and script.passages[lesson.passage].meets(character)
-          and progress.heard_in[lesson.passage] == lesson.round
+      if met is some(meeting) {
+        meeting.passage < script.passages.size
+          and script.passages[meeting.passage].meets(character)
+          and progress.heard_in[meeting.passage] == meeting.round
       }
     })
     and every id, heard in progress.heard_in {
@@ -164,7 +164,7 @@ fn play_round(
     invariant covers_round(script, skipped, progress, candidates, round)
     invariant every done in candidates[..at] { not is_due(script, skipped, progress, done, round) }
 
-    hear_if_due(script, skipped, edit progress, Lesson { passage: id, round }, edit next)
+    hear_if_due(script, skipped, edit progress, Hearing { passage: id, round }, edit next)
   }
 
   if round == 0 { next.extend(script.free_meetings) }
@@ -193,42 +193,42 @@ fn hear_if_due(
   script: Script,
   skipped: Set<PassageId>,
   edit progress: Progress,
-  lesson: Lesson,
+  hearing: Hearing,
   edit next: Set<PassageId>,
 ) {
-  proved require is_in_round(script, skipped, progress, next, lesson.round)
-  proved require lesson.passage < script.passages.size
-  claim is_in_round(script, skipped, progress, next, lesson.round)
+  proved require is_in_round(script, skipped, progress, next, hearing.round)
+  proved require hearing.passage < script.passages.size
+  claim is_in_round(script, skipped, progress, next, hearing.round)
   claim every id in 0..script.passages.size {
-    if is_due(script, skipped, progress, id, lesson.round) {
-      id != lesson.passage and is_due(script, skipped, old progress, id, lesson.round)
+    if is_due(script, skipped, progress, id, hearing.round) {
+      id != hearing.passage and is_due(script, skipped, old progress, id, hearing.round)
     }
   }
 
-  passage = script.passages[lesson.passage]
-  if progress.has_heard(lesson.passage) or not progress.can_hear(script, passage, lesson.round) {
+  passage = script.passages[hearing.passage]
+  if progress.has_heard(hearing.passage) or not progress.can_hear(script, passage, hearing.round) {
     return
   }
 
-  if skipped.has(lesson.passage) { return }
+  if skipped.has(hearing.passage) { return }
 
-  progress.heard_in[lesson.passage] = lesson.round
+  progress.heard_in[hearing.passage] = hearing.round
   if passage.origin is :meeting(speaker) and not progress.has_met(speaker.character) {
-    progress.meetings[speaker.character] = lesson
+    progress.meetings[speaker.character] = hearing
     next.extend(script.characters[speaker.character].replies)
   }
 
   for at, highlight in passage.highlights {
-    invariant only_adds(old progress.lessons, progress.lessons, lesson)
+    invariant only_adds(old progress.lessons, progress.lessons, hearing)
     invariant every topic, learned in progress.lessons {
       learned == (old progress.lessons)[topic] or passage.teaches(topic)
     }
 
     invariant every done in passage.highlights[..at] { progress.knows(done.topic) }
-    invariant has_queued(script, progress, next, lesson.round)
+    invariant has_queued(script, progress, next, hearing.round)
 
     if progress.knows(highlight.topic) { continue }
-    progress.lessons[highlight.topic] = lesson
+    progress.lessons[highlight.topic] = hearing
     next.extend(script.topics[highlight.topic].needed_by)
   }
 }

@@ -24,7 +24,7 @@ test "neither an unclosed highlight nor a mention unlocks anything" {
 }
 
 test "the first reply in the script wins a tie" {
-  expect played("[a] [b]\n> X: b\n[c]\n> Y: a\n[c]").lessons[2] == Lesson { passage: 1, round: 1 }
+  expect played("[a] [b]\n> X: b\n[c]\n> Y: a\n[c]").lessons[2] == Hearing { passage: 1, round: 1 }
 }
 
 test "a meeting that needs no topic is heard in round 1, and a reply after it" {
@@ -43,7 +43,7 @@ test "a character can't be met through their own reply" {
 test "any one meeting is enough, and the others are still heard" {
   progress = played("[a]\n>> X: b\n>> X: never\n> X: a\n[b]\n>> X: a\n>> X")
   expect progress.heard_in == [0, 3, none, 2, 1, 1]
-  expect progress.meetings == [Lesson { passage: 4, round: 1 }]
+  expect progress.meetings == [Hearing { passage: 4, round: 1 }]
 }
 
 test "meeting a character doesn't teach their name, nor the other way around" {
@@ -58,7 +58,7 @@ test "everything comes in the same round as for the slow player" (seed: u64) {
   cast = Set.of(game.scenes.filter_map(scene => scene.character)).keys()
   expect progress.lessons.map(lesson => lesson?.round)
     == game.names.keys().map(word => expected.known.get(word))
-  expect progress.meetings.map(lesson => lesson?.round) == cast.map(who => expected.met.get(who))
+  expect progress.meetings.map(meeting => meeting?.round) == cast.map(who => expected.met.get(who))
   expect progress.heard_in == game.scenes.map(scene => expected.heard.get(scene))
 }
 

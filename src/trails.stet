@@ -1,13 +1,13 @@
 // Finds the passages that a player has to hear, in order, to learn a topic or meet someone.
-import ./rounds { Lesson, Progress }
+import ./rounds { Hearing, Progress }
 import ./script { CharacterId, Passage, PassageId, Script, TopicId, opening_scene }
 
 // Every trail begins here, even if it has no use for the opening scene's topics.
-const start = Lesson { passage: opening_scene, round: 0 }
+const start = Hearing { passage: opening_scene, round: 0 }
 
 pub type Goal = learn(TopicId) | meet(CharacterId)
 
-pub fn Goal.first_reached(self, progress: Progress) -> Lesson? {
+pub fn Goal.first_reached(self, progress: Progress) -> Hearing? {
   match self {
     :learn(topic) => progress.lessons[topic]
     :meet(character) => progress.meetings[character]
@@ -22,7 +22,7 @@ pub spec fn Goal.is_in(self, script: Script) -> Bool {
 }
 
 // Whether the earlier steps teach all that each step needs, and meet the character that it asks.
-pub spec fn works(script: Script, trail: [Lesson]) -> Bool {
+pub spec fn works(script: Script, trail: [Hearing]) -> Bool {
   (every step in trail { step.passage < script.passages.size }) and every at, step in trail {
     (every need in script.passages[step.passage].needs {
       any earlier in 0..at { script.passages[trail[earlier].passage].teaches(need) }
@@ -34,7 +34,7 @@ pub spec fn works(script: Script, trail: [Lesson]) -> Bool {
 }
 
 // However someone plays, they never get to a passage that the rounds call unreachable.
-pub proof fn no_play_goes_further(script: Script, progress: Progress, played: [Lesson]) {
+pub proof fn no_play_goes_further(script: Script, progress: Progress, played: [Hearing]) {
   require rounds.is_prompt(script, progress), rounds.is_finished(script, progress)
   require works(script, played)
   claim every step in played { progress.has_heard(step.passage) }
@@ -47,14 +47,14 @@ pub proof fn no_play_goes_further(script: Script, progress: Progress, played: [L
 
 // Some step of the trail needs a topic that's first learned in this one, or asks a character who's
 // first met in it.
-pub spec fn is_needed(script: Script, progress: Progress, step: Lesson, trail: [Lesson]) -> Bool {
+pub spec fn is_needed(script: Script, progress: Progress, step: Hearing, trail: [Hearing]) -> Bool {
   any later in trail {
     later.passage < script.passages.size
       and rests_on(script, progress, script.passages[later.passage], step)
   }
 }
 
-pub spec fn rests_on(script: Script, progress: Progress, passage: Passage, step: Lesson) -> Bool {
+pub spec fn rests_on(script: Script, progress: Progress, passage: Passage, step: Hearing) -> Bool {
   (any need in passage.needs {
     need < progress.lessons.size and progress.lessons[need] == step
   })
@@ -63,14 +63,14 @@ pub spec fn rests_on(script: Script, progress: Progress, passage: Passage, step:
       and progress.meetings[character] == step)
 }
 
-pub spec fn ends_alone(progress: Progress, trail: [Lesson]) -> Bool {
+pub spec fn ends_alone(progress: Progress, trail: [Hearing]) -> Bool {
   trail.last() is some(last)
     and (every step in trail { was_heard(progress, step) })
     and trail.count(step => step.round >= last.round) == 1
 }
 
 // Returns none if the goal can never be reached.
-pub fn trail_to(script: Script, progress: Progress, goal: Goal) -> List<Lesson>? {
+pub fn trail_to(script: Script, progress: Progress, goal: Goal) -> List<Hearing>? {
   proved require rounds.is_earned(script, progress), progress.heard_in[opening_scene] == 0
   proved require goal.is_in(script)
   claim (result is not none) == match goal {
@@ -120,14 +120,14 @@ pub fn trail_to(script: Script, progress: Progress, goal: Goal) -> List<Lesson>?
 
   var steps = leading_to(script, progress, try goal.first_reached(progress))
   steps.push_unique(start)
-  trail = steps.sorted_by(lesson => (lesson.round, lesson.passage))
+  trail = steps.sorted_by(step => (step.round, step.passage))
 
   proof sorted_trail_works(script, progress, trail)
   trail
 }
 
 // All that a step rests on comes from an earlier round, and so from an earlier step.
-proof fn sorted_trail_works(script: Script, progress: Progress, trail: [Lesson]) {
+proof fn sorted_trail_works(script: Script, progress: Progress, trail: [Hearing]) {
   require rounds.is_earned(script, progress)
   require every step in trail {
     was_heard(progress, step) and is_supported(script, progress, step, trail)
@@ -141,8 +141,8 @@ proof fn sorted_trail_works(script: Script, progress: Progress, trail: [Lesson])
   claim works(script, trail)
 }
 
-// Returns the goal and every lesson that it rests on, each once.
-fn leading_to(script: Script, progress: Progress, goal: Lesson) -> List<Lesson> {
+// Returns the goal and every step that it rests on, each once.
+fn leading_to(script: Script, progress: Progress, goal: Hearing) -> List<Hearing> {
   proved require rounds.is_earned(script, progress), was_heard(progress, goal)
   claim result.has(goal) and result.count(step => step.round >= goal.round) == 1
   claim every step in result {
@@ -152,7 +152,7 @@ fn leading_to(script: Script, progress: Progress, goal: Lesson) -> List<Lesson> 
   claim every step in result { is_supported(script, progress, step, result) }
   claim every step in result { step == goal or is_needed(script, progress, step, result) }
 
-  var found: List<Lesson> = [goal], seen = Set<Lesson>(), done = 0
+  var found: List<Hearing> = [goal], seen = Set<Hearing>(), done = 0
   while done < found.size {
     invariant every step in seen { found.has(step) }
     invariant found.count(step => step.round >= goal.round) == 1
@@ -186,11 +186,11 @@ fn leading_to(script: Script, progress: Progress, goal: Lesson) -> List<Lesson> 
   found
 }
 
-spec fn was_heard(progress: Progress, step: Lesson) -> Bool {
+spec fn was_heard(progress: Progress, step: Hearing) -> Bool {
   step.passage < progress.heard_in.size and progress.heard_in[step.passage] == step.round
 }
 
-spec fn is_supported(script: Script, progress: Progress, step: Lesson, steps: [Lesson]) -> Bool {
+spec fn is_supported(script: Script, progress: Progress, step: Hearing, steps: [Hearing]) -> Bool {
   rounds.fits(script, progress)
     and step.passage < script.passages.size
     and (every need in script.passages[step.passage].needs {

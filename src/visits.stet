@@ -2,11 +2,11 @@
 // walk on to the next.
 part proofs/visits
 
-import ./rounds { Lesson, Progress }
+import ./rounds { Hearing, Progress }
 import ./script { CharacterId, PassageId, Script, opening_scene }
 
 // Each step comes after those where its topics are first learned and its character is first met.
-pub spec fn is_in_order(script: Script, progress: Progress, trail: [Lesson]) -> Bool {
+pub spec fn is_in_order(script: Script, progress: Progress, trail: [Hearing]) -> Bool {
   rounds.fits(script, progress)
     and (every step in trail { step.passage < script.passages.size })
     and every at, step in trail {
@@ -20,7 +20,7 @@ pub spec fn is_in_order(script: Script, progress: Progress, trail: [Lesson]) -> 
 }
 
 // Returns the character that a step meets or asks.
-spec fn host(script: Script, step: Lesson) -> CharacterId? {
+spec fn host(script: Script, step: Hearing) -> CharacterId? {
   passage = try script.passages.get(step.passage)
   match passage.origin {
     :opening_scene => none
@@ -29,7 +29,7 @@ spec fn host(script: Script, step: Lesson) -> CharacterId? {
 }
 
 // The trail never comes back to a character that it has left.
-spec fn is_together(script: Script, trail: [Lesson]) -> Bool {
+spec fn is_together(script: Script, trail: [Hearing]) -> Bool {
   every last in 0..trail.size {
     every first in 0..last {
       if host(script, trail[first]) == host(script, trail[last]) {
@@ -40,23 +40,23 @@ spec fn is_together(script: Script, trail: [Lesson]) -> Bool {
 }
 
 // Returns the position of the last step with this one's character.
-spec fn last_with(script: Script, trail: [Lesson], step: Lesson) -> Int {
+spec fn last_with(script: Script, trail: [Hearing], step: Hearing) -> Int {
   trail.find_last_where(each => host(script, each) == host(script, step)) else -1
 }
 
 // With the characters in the order of their last steps, no topic is needed before it's learned.
-spec fn can_visit_once(script: Script, progress: Progress, trail: [Lesson]) -> Bool {
+spec fn can_visit_once(script: Script, progress: Progress, trail: [Hearing]) -> Bool {
   rounds.fits(script, progress) and every step in trail {
     step.passage < script.passages.size and every need in script.passages[step.passage].needs {
-      if progress.lessons[need] is some(source) and host(script, source) is not none {
-        last_with(script, trail, source) <= last_with(script, trail, step)
+      if progress.lessons[need] is some(lesson) and host(script, lesson) is not none {
+        last_with(script, trail, lesson) <= last_with(script, trail, step)
       }
     }
   }
 }
 
 // Each character's steps come together, and the characters go in the order of their last steps.
-spec fn visits_once(script: Script, trail: [Lesson], steps: [Lesson]) -> Bool {
+spec fn visits_once(script: Script, trail: [Hearing], steps: [Hearing]) -> Bool {
   every at, step in steps {
     every earlier in 0..at {
       if host(script, steps[earlier]) is not none and host(script, step) is not none {
@@ -67,7 +67,7 @@ spec fn visits_once(script: Script, trail: [Lesson], steps: [Lesson]) -> Bool {
 }
 
 // Each character gets one visit, unless the trail would then need a topic before it's learned.
-pub fn grouped(script: Script, progress: Progress, trail: [Lesson]) -> List<Lesson> {
+pub fn grouped(script: Script, progress: Progress, trail: [Hearing]) -> List<Hearing> {
   proved require rounds.is_earned(script, progress), is_in_order(script, progress, trail)
   proved require trail.first()?.passage == opening_scene
   claim is_in_order(script, progress, result)
@@ -99,7 +99,7 @@ fn by_visit(ends: [Int]) -> List<Int> {
 
 // Returns, for each step, the position of the last step in its visit. A step waits for the visit of
 // its character's next step, unless an earlier visit needs what it teaches.
-fn visit_ends(script: Script, progress: Progress, trail: [Lesson]) -> List<Int> {
+fn visit_ends(script: Script, progress: Progress, trail: [Hearing]) -> List<Int> {
   proved require is_in_order(script, progress, trail)
   claim are_visits(script, progress, trail, result, 0)
   claim if can_visit_once(script, progress, trail) { are_last_visits(script, trail, result, 0) }
@@ -140,8 +140,8 @@ fn visit_ends(script: Script, progress: Progress, trail: [Lesson]) -> List<Int> 
         is_used_by(progress, first_uses, each, visit)
       }
 
-      source = progress.lessons[need] else panic("a trail's topics are known")
-      edit use = first_uses.get_or_insert(source.passage, visit)
+      lesson = progress.lessons[need] else panic("a trail's topics are known")
+      edit use = first_uses.get_or_insert(lesson.passage, visit)
       use = min(use, visit)
     }
   }

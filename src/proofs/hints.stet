@@ -6,10 +6,10 @@ spec fn is_learned_at(
   progress: Progress,
   questions: Questions,
   topic: TopicId,
-  step: Lesson,
+  step: Hearing,
 ) -> Bool {
-  progress.lessons.get(topic) is some(some(source))
-    and questions.asked_in.get(source.passage) == questions.asked_in.get(step.passage)
+  progress.lessons.get(topic) is some(some(lesson))
+    and questions.asked_in.get(lesson.passage) == questions.asked_in.get(step.passage)
 }
 
 // Each step comes after those where its topics are first learned, and after meeting its character.
@@ -17,7 +17,7 @@ spec fn is_in_order(
   script: Script,
   progress: Progress,
   questions: Questions,
-  trail: [Lesson],
+  trail: [Hearing],
 ) -> Bool {
   (every step in trail { step.passage < script.passages.size }) and every at, step in trail {
     (every need in script.passages[step.passage].needs {
@@ -29,7 +29,7 @@ spec fn is_in_order(
   }
 }
 
-spec fn is_first_to_ask(questions: Questions, trail: [Lesson], at: Int) -> Bool {
+spec fn is_first_to_ask(questions: Questions, trail: [Hearing], at: Int) -> Bool {
   0 <= at < trail.size and every earlier in 0..at {
     questions.asked_in.get(trail[earlier].passage) != questions.asked_in.get(trail[at].passage)
   }
@@ -40,7 +40,7 @@ proof fn last_is_heard_alone(
   script: Script,
   progress: Progress,
   questions: Questions,
-  trail: [Lesson],
+  trail: [Hearing],
 ) {
   require rounds.is_earned(script, progress), rounds.is_prompt(script, progress)
   require questions.are_of(script), trails.ends_alone(progress, trail)
@@ -54,9 +54,9 @@ proof fn next_step_keeps_order(
   script: Script,
   progress: Progress,
   questions: Questions,
-  trail: [Lesson],
+  trail: [Hearing],
   next: Int,
-  kept: [Lesson],
+  kept: [Hearing],
 ) {
   require rounds.is_earned(script, progress), questions.are_of(script)
   require visits.is_in_order(script, progress, trail), 0 <= next < trail.size

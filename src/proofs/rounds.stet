@@ -31,9 +31,9 @@ spec fn is_settled_before(
     }
 }
 
-spec fn all_learned_before(lessons: [Lesson?], round: Int) -> Bool {
-  every learned in lessons {
-    if learned is some(lesson) { lesson.round < round }
+spec fn all_came_before(hearings: [Hearing?], round: Int) -> Bool {
+  every each in hearings {
+    if each is some(hearing) { hearing.round < round }
   }
 }
 
@@ -57,8 +57,8 @@ spec fn starts_round(
   round: Int,
 ) -> Bool {
   is_settled_before(script, skipped, progress, round)
-    and all_learned_before(progress.lessons, round)
-    and all_learned_before(progress.meetings, round)
+    and all_came_before(progress.lessons, round)
+    and all_came_before(progress.meetings, round)
     and covers_round(script, skipped, progress, candidates, round)
     and every id in candidates { id < script.passages.size }
 }
@@ -73,7 +73,7 @@ spec fn has_queued(script: Script, progress: Progress, next: Set<PassageId>, rou
       }
     })
     and every character, met in progress.meetings {
-      if met is some(lesson) and lesson.round == round {
+      if met is some(meeting) and meeting.round == round {
         every id in script.characters[character].replies { next.has(id) }
       }
     }
@@ -87,12 +87,12 @@ spec fn is_in_round(
   round: Int,
 ) -> Bool {
   is_settled_before(script, skipped, progress, round)
-    and all_learned_before(progress.lessons, round + 1)
-    and all_learned_before(progress.meetings, round + 1)
+    and all_came_before(progress.lessons, round + 1)
+    and all_came_before(progress.meetings, round + 1)
     and has_queued(script, progress, next, round)
 }
 
-spec fn only_adds(before: [Lesson?], after: [Lesson?], lesson: Lesson) -> Bool {
+spec fn only_adds(before: [Hearing?], after: [Hearing?], lesson: Hearing) -> Bool {
   after.size == before.size and every topic in 0..before.size {
     after[topic] == before[topic] or (before[topic] is none and after[topic] == lesson)
   }

@@ -1,7 +1,7 @@
 // Why sorting a trail's steps by their visits keeps it working.
 part of visits
 
-spec fn must_precede(script: Script, progress: Progress, first: Lesson, later: Lesson) -> Bool {
+spec fn must_precede(script: Script, progress: Progress, first: Hearing, later: Hearing) -> Bool {
   host(script, first) == host(script, later)
     or (later.passage < script.passages.size and any need in script.passages[later.passage].needs {
       need < progress.lessons.size and progress.lessons[need] == first
@@ -13,7 +13,7 @@ spec fn must_precede(script: Script, progress: Progress, first: Lesson, later: L
 spec fn are_visits(
   script: Script,
   progress: Progress,
-  trail: [Lesson],
+  trail: [Hearing],
   ends: [Int],
   from: Int,
 ) -> Bool {
@@ -29,7 +29,7 @@ spec fn are_visits(
 
 spec fn are_next_visits(
   script: Script,
-  trail: [Lesson],
+  trail: [Hearing],
   ends: [Int],
   next_visits: Map<CharacterId, Int>,
   from: Int,
@@ -49,7 +49,7 @@ spec fn are_next_visits(
 spec fn are_first_uses(
   script: Script,
   progress: Progress,
-  trail: [Lesson],
+  trail: [Hearing],
   ends: [Int],
   first_uses: Map<PassageId, Int>,
   from: Int,
@@ -69,20 +69,20 @@ spec fn is_used_by(
   visit: Int,
 ) -> Bool {
   topic < progress.lessons.size
-    and progress.lessons[topic] is some(source)
-    and first_uses.get(source.passage) is some(use)
+    and progress.lessons[topic] is some(lesson)
+    and first_uses.get(lesson.passage) is some(use)
     and use <= visit
 }
 
 // From this position on, each step is in its character's last visit.
-spec fn are_last_visits(script: Script, trail: [Lesson], ends: [Int], from: Int) -> Bool {
+spec fn are_last_visits(script: Script, trail: [Hearing], ends: [Int], from: Int) -> Bool {
   ends.size == trail.size and from >= 0 and every at in from..trail.size {
     host(script, trail[at]) is none or ends[at] == last_with(script, trail, trail[at])
   }
 }
 
 // No step is needed before its character's last visit.
-spec fn force_no_return(script: Script, trail: [Lesson], first_uses: Map<PassageId, Int>) -> Bool {
+spec fn force_no_return(script: Script, trail: [Hearing], first_uses: Map<PassageId, Int>) -> Bool {
   every step in trail {
     if host(script, step) is not none and first_uses.get(step.passage) is some(use) {
       last_with(script, trail, step) <= use
@@ -118,10 +118,10 @@ proof fn first_and_last_stay(ends: [Int], order: [Int]) {
 proof fn reordering_keeps_order(
   script: Script,
   progress: Progress,
-  trail: [Lesson],
+  trail: [Hearing],
   ends: [Int],
   order: [Int],
-  steps: [Lesson],
+  steps: [Hearing],
 ) {
   require rounds.is_earned(script, progress), is_in_order(script, progress, trail)
   require are_visits(script, progress, trail, ends, 0), is_sorted_by_visit(ends, order)
