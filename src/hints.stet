@@ -1,7 +1,7 @@
 // Works out all that a printed trail says: which passages to hear, and what to pick up in each.
 part proofs/hints
 
-import ./questions { QuestionId, Questions, are_heard_together }
+import ./actions { ActionId, Actions, are_heard_together }
 import ./rounds { Hearing, Progress }
 import ./script { CharacterId, Highlight, PassageId, Script, TopicId, opening_scene }
 import ./trails { Goal }
@@ -118,13 +118,13 @@ pub fn in_meeting_order(progress: Progress) -> List<(CharacterId, Hearing)> {
 pub fn steps_to(
   script: Script,
   progress: Progress,
-  questions: Questions,
+  actions: Actions,
   sources: Map<TopicId, Highlight>,
   goal: Goal,
 ) -> List<Step> {
   proved require rounds.is_earned(script, progress), are_sources(script, progress, sources)
   proved require progress.heard_in[opening_scene] == 0
-  proved require rounds.is_prompt(script, progress), questions.are_of(script)
+  proved require rounds.is_prompt(script, progress), actions.are_of(script)
   proved require goal.is_in(script), goal.first_reached(progress) is not none
   proved require every topic in 0..script.topics.size {
     sources.has(topic) == progress.knows(topic)
@@ -147,35 +147,35 @@ pub fn steps_to(
 
   by_round = trails.trail_to(script, progress, goal) else panic("the goal can be reached")
   grouped = visits.grouped(script, progress, by_round)
-  proof last_is_heard_alone(script, progress, questions, grouped)
-  trail = without_repeats(script, progress, questions, grouped)
+  proof last_is_heard_alone(script, progress, actions, grouped)
+  trail = without_repeats(script, progress, actions, grouped)
   useful = useful_topics(script, trail, goal)
-  learned = by_question(script, progress, questions, sources, useful)
+  learned = by_action(script, progress, actions, sources, useful)
   steps = trail.map(step => Step {
     passage: step.passage,
-    learned: learned.get(questions.asked_in[step.passage]) else [],
+    learned: learned.get(actions.of_passage[step.passage]) else [],
   })
 
   // Each useful topic is named by the step where it's first learned.
   prove every at, step in trail {
     every topic in useful {
-      if is_learned_at(progress, questions, topic, step) { steps[at].names(topic) }
+      if is_learned_at(progress, actions, topic, step) { steps[at].names(topic) }
     }
   }
 
-  proof named_steps_can_be_followed(script, progress, questions, trail, steps, goal)
+  proof named_steps_can_be_followed(script, progress, actions, trail, steps, goal)
   steps
 }
 
 proof fn named_steps_can_be_followed(
   script: Script,
   progress: Progress,
-  questions: Questions,
+  actions: Actions,
   trail: [Hearing],
   steps: [Step],
   goal: Goal,
 ) {
-  require is_in_order(script, progress, questions, trail)
+  require is_in_order(script, progress, actions, trail)
   require steps.size == trail.size, steps.last() is some(last) and last.reaches(script, goal)
   require every at, step in steps {
     step.passage == trail[at].passage
@@ -185,7 +185,7 @@ proof fn named_steps_can_be_followed(
   require every step in trail {
     every need in script.passages[step.passage].needs {
       every at, source in trail {
-        if is_learned_at(progress, questions, need, source) { steps[at].names(need) }
+        if is_learned_at(progress, actions, need, source) { steps[at].names(need) }
       }
     }
   }
@@ -197,33 +197,33 @@ proof fn named_steps_can_be_followed(
 fn without_repeats(
   script: Script,
   progress: Progress,
-  questions: Questions,
+  actions: Actions,
   trail: [Hearing],
 ) -> List<Hearing> {
-  proved require rounds.is_earned(script, progress), questions.are_of(script)
+  proved require rounds.is_earned(script, progress), actions.are_of(script)
   proved require visits.is_in_order(script, progress, trail)
-  claim is_in_order(script, progress, questions, result)
-  claim every at in 0..result.size { is_first_to_ask(questions, result, at) }
+  claim is_in_order(script, progress, actions, result)
+  claim every at in 0..result.size { is_new_action(actions, result, at) }
   claim result.first() == trail.first()
-  claim if is_first_to_ask(questions, trail, trail.size - 1) { result.last() == trail.last() }
+  claim if is_new_action(actions, trail, trail.size - 1) { result.last() == trail.last() }
   claim never panics
 
-  var kept = List<Hearing>(), asked = Set<QuestionId>()
-  asked.reserve(trail.size)
+  var kept = List<Hearing>(), taken = Set<ActionId>()
+  taken.reserve(trail.size)
   for done, step in trail {
     // Each step so far is stood for by one that's kept, so those can be taken in order.
-    invariant is_in_order(script, progress, questions, kept)
-    invariant every each in kept { asked.has(questions.asked_in[each.passage]) }
-    invariant every each in trail[..done] { asked.has(questions.asked_in[each.passage]) }
-    invariant every question in asked {
-      any each in kept { questions.asked_in[each.passage] == question }
+    invariant is_in_order(script, progress, actions, kept)
+    invariant every each in kept { taken.has(actions.of_passage[each.passage]) }
+    invariant every each in trail[..done] { taken.has(actions.of_passage[each.passage]) }
+    invariant every action in taken {
+      any each in kept { actions.of_passage[each.passage] == action }
     }
 
     invariant every each in kept { trail[..done].has(each) }
-    invariant if is_first_to_ask(questions, trail, done - 1) { kept.last() == trail[done - 1] }
+    invariant if is_new_action(actions, trail, done - 1) { kept.last() == trail[done - 1] }
 
-    proof next_step_keeps_order(script, progress, questions, trail, done, kept)
-    if asked.add(questions.asked_in[step.passage]) { kept.push(step) }
+    proof next_step_keeps_order(script, progress, actions, trail, done, kept)
+    if taken.add(actions.of_passage[step.passage]) { kept.push(step) }
   }
 
   kept
@@ -247,55 +247,55 @@ fn useful_topics(script: Script, trail: [Hearing], goal: Goal) -> List<TopicId> 
   useful.keys()
 }
 
-// Groups these topics' sources by the question that they answer.
-fn by_question(
+// Lists these topics' sources under the actions that they're heard in.
+fn by_action(
   script: Script,
   progress: Progress,
-  questions: Questions,
+  actions: Actions,
   sources: Map<TopicId, Highlight>,
   topics: [TopicId],
-) -> Map<QuestionId, List<Highlight>> {
-  proved require are_sources(script, progress, sources), questions.are_of(script)
+) -> Map<ActionId, List<Highlight>> {
+  proved require are_sources(script, progress, sources), actions.are_of(script)
   proved require every topic in topics { sources.has(topic) }
-  claim are_in_answers(script, questions, result)
-  claim every topic in topics { is_grouped(progress, questions, result, topic) }
+  claim are_said_in_actions(script, actions, result)
+  claim every topic in topics { has_source_of(progress, actions, result, topic) }
 
-  var groups = Map<QuestionId, List<Highlight>>()
+  var listed = Map<ActionId, List<Highlight>>()
   for done, topic in topics {
-    invariant are_in_answers(script, questions, groups)
-    invariant every each in topics[..done] { is_grouped(progress, questions, groups, each) }
+    invariant are_said_in_actions(script, actions, listed)
+    invariant every each in topics[..done] { has_source_of(progress, actions, listed, each) }
 
     lesson = progress.lessons[topic] else panic("a trail's topics are known")
     source = sources.get(topic) else panic("a known topic has a source")
-    groups.get_or_insert(questions.asked_in[lesson.passage], []).push(source)
+    listed.get_or_insert(actions.of_passage[lesson.passage], []).push(source)
   }
 
-  groups
+  listed
 }
 
-spec fn are_in_answers(
+spec fn are_said_in_actions(
   script: Script,
-  questions: Questions,
-  groups: Map<QuestionId, List<Highlight>>,
+  actions: Actions,
+  listed: Map<ActionId, List<Highlight>>,
 ) -> Bool {
-  questions.asked_in.size == script.passages.size and every question, group in groups {
-    every each in group {
+  actions.of_passage.size == script.passages.size and every action, highlights in listed {
+    every each in highlights {
       any id, passage in script.passages {
-        questions.asked_in[id] == question and passage.highlights.has(each)
+        actions.of_passage[id] == action and passage.highlights.has(each)
       }
     }
   }
 }
 
-spec fn is_grouped(
+spec fn has_source_of(
   progress: Progress,
-  questions: Questions,
-  groups: Map<QuestionId, List<Highlight>>,
+  actions: Actions,
+  listed: Map<ActionId, List<Highlight>>,
   topic: TopicId,
 ) -> Bool {
   topic < progress.lessons.size
     and progress.lessons[topic] is some(lesson)
-    and lesson.passage < questions.asked_in.size
-    and groups.get(questions.asked_in[lesson.passage]) is some(group)
-    and any each in group { each.topic == topic }
+    and lesson.passage < actions.of_passage.size
+    and listed.get(actions.of_passage[lesson.passage]) is some(highlights)
+    and any each in highlights { each.topic == topic }
 }

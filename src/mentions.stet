@@ -1,8 +1,8 @@
 // Finds the mentions of a topic that the writers probably forgot to highlight.
 import unicode
+import ./actions { Actions }
 import ./parser { PlainText }
 import ./phrases { Phrases }
-import ./questions { Questions }
 import ./rounds { Progress }
 import ./script { Passage, PassageId, Script, TopicId, opening_scene, single_spaced }
 import ./visible
@@ -18,14 +18,14 @@ pub fn find_forgotten(
   script: Script,
   plain_texts: [PlainText],
   progress: Progress,
-  questions: Questions,
+  actions: Actions,
 ) -> List<Mention> {
   mentions = first_mentions(script, plain_texts)
   var forgotten = Set<Mention>()
   for topic, of_topic in mentions.group_by(mention => mention.topic) {
-    if questions.teaches(opening_scene, topic) { continue }
+    if actions.teaches(opening_scene, topic) { continue }
     suspects = of_topic.filter(
-      mention => not questions.teaches(mention.passage, topic)
+      mention => not actions.teaches(mention.passage, topic)
         and not script.passages[mention.passage].needs.has(topic)
     )
     if suspects.is_empty() or not progress.knows(topic) {
@@ -33,7 +33,7 @@ pub fn find_forgotten(
       continue
     }
 
-    avoiding = rounds.play_without(script, questions.teachers_of(topic))
+    avoiding = rounds.play_without(script, actions.teachers_of(topic))
     for mention in suspects {
       if not is_implied(script, script.passages[mention.passage], progress, avoiding) {
         forgotten.add(mention)

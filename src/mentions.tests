@@ -8,7 +8,7 @@ fn forgotten(text: Str) -> List<Text> {
     parsed.script,
     parsed.plain_texts,
     rounds.play(parsed.script),
-    Questions(parsed.script),
+    Actions(parsed.script),
   ).map(mention => "{mention.line} {parsed.script.topics[mention.topic].name}")
 }
 
@@ -199,7 +199,7 @@ test "a mention is reported just if it can be read without its topic" (seed: u64
   expected.insert(0, "PROBABLY FORGOTTEN HIGHLIGHTS ({expected.size})")
   parsed = parser.parse(game.text)
   progress = rounds.play(parsed.script)
-  found = find_forgotten(parsed.script, parsed.plain_texts, progress, Questions(parsed.script))
+  found = find_forgotten(parsed.script, parsed.plain_texts, progress, Actions(parsed.script))
   var lines = List<Text>()
   report.print_mentions(parsed.script, progress, found, line => lines.push(line))
   expect lines == expected

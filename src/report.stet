@@ -1,9 +1,9 @@
 // Words the findings for the writers. Each function passes whole lines to `print`.
 import unicode
+import ./actions { Actions }
 import ./hints { Step }
 import ./mentions { Mention }
 import ./parser { BrokenMark, Parsed }
-import ./questions { Questions }
 import ./rounds { Progress }
 import ./script { CharacterId, Highlight, Passage, Script, opening_scene, single_spaced, topic_key }
 import ./visible
@@ -45,11 +45,11 @@ pub fn print_report<E>(parsed: Parsed, progress: Progress, print: fn(Str) fails 
   proved require rounds.is_finished(parsed.script, progress)
   proved require progress.heard_in[opening_scene] == 0
 
-  questions = Questions(parsed.script)
-  print_trails(parsed.script, progress, questions, print)
+  actions = Actions(parsed.script)
+  print_trails(parsed.script, progress, actions, print)
   print("")
   if parsed.script.has_meetings {
-    print_meeting_trails(parsed.script, progress, questions, print)
+    print_meeting_trails(parsed.script, progress, actions, print)
     print("")
   }
 
@@ -57,7 +57,7 @@ pub fn print_report<E>(parsed: Parsed, progress: Progress, print: fn(Str) fails 
   print("")
   print_broken_marks(parsed.broken_marks, print)
   print("")
-  forgotten = mentions.find_forgotten(parsed.script, parsed.plain_texts, progress, questions)
+  forgotten = mentions.find_forgotten(parsed.script, parsed.plain_texts, progress, actions)
   print_mentions(parsed.script, progress, forgotten, print)
 }
 
@@ -65,49 +65,49 @@ pub fn print_report<E>(parsed: Parsed, progress: Progress, print: fn(Str) fails 
 pub fn print_trails<E>(
   script: Script,
   progress: Progress,
-  questions: Questions,
+  actions: Actions,
   print: fn(Str) fails E,
 ) {
   proved require rounds.is_earned(script, progress), progress.heard_in[opening_scene] == 0
-  proved require rounds.is_prompt(script, progress), questions.are_of(script)
+  proved require rounds.is_prompt(script, progress), actions.are_of(script)
 
-  actions = describe_actions(script)
+  instructions = describe_actions(script)
   sources = hints.first_sources(script, progress)
   print("HINT TRAILS ({sources.size})")
   for topic, _ in sources {
     first = progress.lessons[topic] else panic("a topic with a source is known")
     print("  {as_shown(script.topics[topic].name)} (round {first.round})")
-    steps = hints.steps_to(script, progress, questions, sources, :learn(topic))
-    print_steps(script, actions, steps, print)
+    steps = hints.steps_to(script, progress, actions, sources, :learn(topic))
+    print_steps(script, instructions, steps, print)
   }
 }
 
 pub fn print_meeting_trails<E>(
   script: Script,
   progress: Progress,
-  questions: Questions,
+  actions: Actions,
   print: fn(Str) fails E,
 ) {
   proved require rounds.is_earned(script, progress), progress.heard_in[opening_scene] == 0
-  proved require rounds.is_prompt(script, progress), questions.are_of(script)
+  proved require rounds.is_prompt(script, progress), actions.are_of(script)
 
-  actions = describe_actions(script)
+  instructions = describe_actions(script)
   sources = hints.first_sources(script, progress)
   met = hints.in_meeting_order(progress)
   print("MEETING TRAILS ({met.size})")
   for (character, first) in met {
     speaker = script.passages[first.passage].origin.speaker() else panic("it is a meeting")
     print("  {as_shown(speaker.name)} (round {first.round})")
-    steps = hints.steps_to(script, progress, questions, sources, :meet(character))
-    print_steps(script, actions, steps, print)
+    steps = hints.steps_to(script, progress, actions, sources, :meet(character))
+    print_steps(script, instructions, steps, print)
   }
 }
 
-fn print_steps<E>(script: Script, actions: [Text], steps: [Step], print: fn(Str) fails E) {
+fn print_steps<E>(script: Script, instructions: [Text], steps: [Step], print: fn(Str) fails E) {
   for index, step in steps {
     learned = step.learned.map(highlight => describe_highlight(script, highlight))
     gain = if learned.is_empty() { "" } else { ": learn {learned.join(", ")}" }
-    print("    {index + 1}. {actions[step.passage]}{gain}")
+    print("    {index + 1}. {instructions[step.passage]}{gain}")
   }
 }
 

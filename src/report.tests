@@ -17,7 +17,7 @@ fn trail_lines(game: Game) -> List<Text> {
   print_trails(
     parsed.script,
     rounds.play(parsed.script),
-    Questions(parsed.script),
+    Actions(parsed.script),
     line => lines.push(line),
   )
   lines
@@ -29,7 +29,7 @@ fn meeting_trail_lines(game: Game) -> List<Text> {
   print_meeting_trails(
     parsed.script,
     rounds.play(parsed.script),
-    Questions(parsed.script),
+    Actions(parsed.script),
     line => lines.push(line),
   )
   lines

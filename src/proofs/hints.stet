@@ -2,26 +2,21 @@
 part of hints
 
 // The topic is first learned from this step's passage, or from one that's heard with it.
-spec fn is_learned_at(
-  progress: Progress,
-  questions: Questions,
-  topic: TopicId,
-  step: Hearing,
-) -> Bool {
+spec fn is_learned_at(progress: Progress, actions: Actions, topic: TopicId, step: Hearing) -> Bool {
   progress.lessons.get(topic) is some(some(lesson))
-    and questions.asked_in.get(lesson.passage) == questions.asked_in.get(step.passage)
+    and actions.of_passage.get(lesson.passage) == actions.of_passage.get(step.passage)
 }
 
 // Each step comes after those where its topics are first learned, and after meeting its character.
 spec fn is_in_order(
   script: Script,
   progress: Progress,
-  questions: Questions,
+  actions: Actions,
   trail: [Hearing],
 ) -> Bool {
   (every step in trail { step.passage < script.passages.size }) and every at, step in trail {
     (every need in script.passages[step.passage].needs {
-      any earlier in 0..at { is_learned_at(progress, questions, need, trail[earlier]) }
+      any earlier in 0..at { is_learned_at(progress, actions, need, trail[earlier]) }
     })
       and if script.must_meet(script.passages[step.passage]) is some(character) {
         any earlier in 0..at { script.passages[trail[earlier].passage].meets(character) }
@@ -29,9 +24,9 @@ spec fn is_in_order(
   }
 }
 
-spec fn is_first_to_ask(questions: Questions, trail: [Hearing], at: Int) -> Bool {
+spec fn is_new_action(actions: Actions, trail: [Hearing], at: Int) -> Bool {
   0 <= at < trail.size and every earlier in 0..at {
-    questions.asked_in.get(trail[earlier].passage) != questions.asked_in.get(trail[at].passage)
+    actions.of_passage.get(trail[earlier].passage) != actions.of_passage.get(trail[at].passage)
   }
 }
 
@@ -39,12 +34,12 @@ spec fn is_first_to_ask(questions: Questions, trail: [Hearing], at: Int) -> Bool
 proof fn last_is_heard_alone(
   script: Script,
   progress: Progress,
-  questions: Questions,
+  actions: Actions,
   trail: [Hearing],
 ) {
   require rounds.is_earned(script, progress), rounds.is_prompt(script, progress)
-  require questions.are_of(script), trails.ends_alone(progress, trail)
-  claim is_first_to_ask(questions, trail, trail.size - 1)
+  require actions.are_of(script), trails.ends_alone(progress, trail)
+  claim is_new_action(actions, trail, trail.size - 1)
 
   last = trail[trail.size - 1]
   prove every step in trail[..trail.size - 1] { step.round < last.round }
@@ -53,19 +48,19 @@ proof fn last_is_heard_alone(
 proof fn next_step_keeps_order(
   script: Script,
   progress: Progress,
-  questions: Questions,
+  actions: Actions,
   trail: [Hearing],
   next: Int,
   kept: [Hearing],
 ) {
-  require rounds.is_earned(script, progress), questions.are_of(script)
+  require rounds.is_earned(script, progress), actions.are_of(script)
   require visits.is_in_order(script, progress, trail), 0 <= next < trail.size
-  require is_in_order(script, progress, questions, kept)
+  require is_in_order(script, progress, actions, kept)
   require every step in trail[..next] {
     any each in kept {
-      questions.asked_in[each.passage] == questions.asked_in[step.passage]
+      actions.of_passage[each.passage] == actions.of_passage[step.passage]
     }
   }
 
-  claim is_in_order(script, progress, questions, kept + [trail[next]])
+  claim is_in_order(script, progress, actions, kept + [trail[next]])
 }

@@ -1,18 +1,19 @@
-// Groups the replies that have the same heading, since the player can't hear one without the rest.
-// Meetings are grouped in the same way, but never with a reply.
+// An action is one thing that the player does: watching the opening scene, asking a question or
+// meeting someone. They then hear all the passages with that heading, and never one without the
+// rest.
 import ./script { CharacterId, Passage, PassageId, Script, TopicId }
 
-pub type QuestionId = Size
+pub type ActionId = Size
 
 type HeadingKey =
   | opening_scene
   | reply(CharacterId, List<TopicId>)
   | meeting(CharacterId, List<TopicId>)
 
-pub type Questions {
-  pub readonly asked_in: List<QuestionId>,  // For each passage.
-  replies: List<List<PassageId>>,           // For each question.
-  teaching: List<Set<QuestionId>>,          // For each topic.
+pub type Actions {
+  pub readonly of_passage: List<ActionId>,
+  passages: List<List<PassageId>>,  // For each action.
+  teaching: List<Set<ActionId>>,    // For each topic.
 }
 
 // The headings are of the same kind, and name the same character and the same topics.
@@ -23,46 +24,46 @@ pub spec fn are_heard_together(one: Passage, other: Passage) -> Bool {
     and every need in other.needs { one.needs.has(need) }
 }
 
-pub spec fn Questions.are_of(self, script: Script) -> Bool {
-  @asked_in.size == script.passages.size and every id, passage in script.passages {
+pub spec fn Actions.are_of(self, script: Script) -> Bool {
+  @of_passage.size == script.passages.size and every id, passage in script.passages {
     every other_id, other in script.passages {
-      (@asked_in[id] == @asked_in[other_id]) == are_heard_together(passage, other)
+      (@of_passage[id] == @of_passage[other_id]) == are_heard_together(passage, other)
     }
   }
 }
 
-pub fn Questions.new(script: Script) -> Questions {
+pub fn Actions.new(script: Script) -> Actions {
   claim result.are_of(script)
 
-  var ids = Map<HeadingKey, QuestionId>()
-  var all = Questions {
-    asked_in: [],
-    replies: [],
+  var ids = Map<HeadingKey, ActionId>()
+  var all = Actions {
+    of_passage: [],
+    passages: [],
     teaching: List.filled(script.topics.size, Set()),
   }
 
   for id, passage in script.passages {
-    invariant all.asked_in.size == id and every done in 0..id {
-      ids.get(heading_key(script.passages[done])) == all.asked_in[done]
+    invariant all.of_passage.size == id and every done in 0..id {
+      ids.get(heading_key(script.passages[done])) == all.of_passage[done]
     }
 
-    invariant every _, question in ids { question < all.replies.size }
-    invariant every key, question in ids {
+    invariant every _, action in ids { action < all.passages.size }
+    invariant every key, action in ids {
       every other_key, other in ids {
-        if question == other { key == other_key }
+        if action == other { key == other_key }
       }
     }
 
-    question: QuestionId = ids.get_or_insert(heading_key(passage), all.replies.size)
-    if question == all.replies.size { all.replies.push([]) }
-    all.asked_in.push(question)
-    all.replies[question].push(id)
-    for highlight in passage.highlights { all.teaching[highlight.topic].add(question) }
+    action: ActionId = ids.get_or_insert(heading_key(passage), all.passages.size)
+    if action == all.passages.size { all.passages.push([]) }
+    all.of_passage.push(action)
+    all.passages[action].push(id)
+    for highlight in passage.highlights { all.teaching[highlight.topic].add(action) }
   }
 
   prove every id in 0..script.passages.size {
     every other in 0..script.passages.size {
-      (all.asked_in[id] == all.asked_in[other])
+      (all.of_passage[id] == all.of_passage[other])
         == are_heard_together(script.passages[id], script.passages[other])
     }
   } by {
@@ -95,13 +96,13 @@ fn heading_key(passage: Passage) -> HeadingKey {
 }
 
 // Whether the topic is highlighted in this passage, or in one that's heard with it.
-pub fn Questions.teaches(self, passage: PassageId, topic: TopicId) -> Bool {
-  @teaching[topic].has(@asked_in[passage])
+pub fn Actions.teaches(self, passage: PassageId, topic: TopicId) -> Bool {
+  @teaching[topic].has(@of_passage[passage])
 }
 
 // Returns the passages that can't be heard without learning the topic at the same time.
-pub fn Questions.teachers_of(self, topic: TopicId) -> Set<PassageId> {
+pub fn Actions.teachers_of(self, topic: TopicId) -> Set<PassageId> {
   var teachers = Set<PassageId>()
-  for question in @teaching[topic] { teachers.extend(@replies[question]) }
+  for action in @teaching[topic] { teachers.extend(@passages[action]) }
   teachers
 }
