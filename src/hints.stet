@@ -175,7 +175,7 @@ proof fn named_steps_can_be_followed(
   steps: [Step],
   goal: Goal,
 ) {
-  require is_in_order(script, progress, actions, trail)
+  require works_when_merged(script, progress, actions, trail)
   require steps.size == trail.size, steps.last() is some(last) and last.reaches(script, goal)
   require every at, step in steps {
     step.passage == trail[at].passage
@@ -201,8 +201,8 @@ fn without_repeats(
   trail: [Hearing],
 ) -> List<Hearing> {
   proved require rounds.is_earned(script, progress), actions.are_of(script)
-  proved require visits.is_in_order(script, progress, trail)
-  claim is_in_order(script, progress, actions, result)
+  proved require trails.is_in_order(script, progress, trail)
+  claim works_when_merged(script, progress, actions, result)
   claim every at in 0..result.size { is_new_action(actions, result, at) }
   claim result.first() == trail.first()
   claim if is_new_action(actions, trail, trail.size - 1) { result.last() == trail.last() }
@@ -212,7 +212,7 @@ fn without_repeats(
   taken.reserve(trail.size)
   for done, step in trail {
     // Each step so far is stood for by one that's kept, so those can be taken in order.
-    invariant is_in_order(script, progress, actions, kept)
+    invariant works_when_merged(script, progress, actions, kept)
     invariant every each in kept { taken.has(actions.of_passage[each.passage]) }
     invariant every each in trail[..done] { taken.has(actions.of_passage[each.passage]) }
     invariant every action in taken {

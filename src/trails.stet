@@ -33,6 +33,20 @@ pub spec fn works(script: Script, trail: [Hearing]) -> Bool {
   }
 }
 
+// Each step comes after those where its topics are first learned and its character is first met.
+pub spec fn is_in_order(script: Script, progress: Progress, trail: [Hearing]) -> Bool {
+  rounds.fits(script, progress)
+    and (every step in trail { step.passage < script.passages.size })
+    and every at, step in trail {
+      (every need in script.passages[step.passage].needs {
+        any earlier in 0..at { progress.lessons[need] == trail[earlier] }
+      })
+        and if script.must_meet(script.passages[step.passage]) is some(character) {
+          any earlier in 0..at { progress.meetings[character] == trail[earlier] }
+        }
+    }
+}
+
 // However someone plays, they never get to a passage that the rounds call unreachable.
 pub proof fn no_play_goes_further(script: Script, progress: Progress, played: [Hearing]) {
   require rounds.is_prompt(script, progress), rounds.is_finished(script, progress)
@@ -88,22 +102,9 @@ pub fn trail_to(script: Script, progress: Progress, goal: Goal) -> List<Hearing>
       }
   }
 
-  // Each topic comes from the step where it's first learned.
+  // Each topic and character comes from the step where it's first learned or met.
   claim if result is some(trail) {
-    trail.last() == goal.first_reached(progress) and every at, step in trail {
-      every need in script.passages[step.passage].needs {
-        any earlier in 0..at { progress.lessons[need] == trail[earlier] }
-      }
-    }
-  }
-
-  // Each character that's asked comes from the step where they're first met.
-  claim if result is some(trail) {
-    every at, step in trail {
-      if script.must_meet(script.passages[step.passage]) is some(character) {
-        any earlier in 0..at { progress.meetings[character] == trail[earlier] }
-      }
-    }
+    trail.last() == goal.first_reached(progress) and is_in_order(script, progress, trail)
   }
 
   // Only the last step is in the goal's round.

@@ -4,20 +4,7 @@ part proofs/visits
 
 import ./rounds { Hearing, Progress }
 import ./script { CharacterId, PassageId, Script, opening_scene }
-
-// Each step comes after those where its topics are first learned and its character is first met.
-pub spec fn is_in_order(script: Script, progress: Progress, trail: [Hearing]) -> Bool {
-  rounds.fits(script, progress)
-    and (every step in trail { step.passage < script.passages.size })
-    and every at, step in trail {
-      (every need in script.passages[step.passage].needs {
-        any earlier in 0..at { progress.lessons[need] == trail[earlier] }
-      })
-        and if script.must_meet(script.passages[step.passage]) is some(character) {
-          any earlier in 0..at { progress.meetings[character] == trail[earlier] }
-        }
-    }
-}
+import ./trails { is_in_order }
 
 // Returns the character that a step meets or asks.
 spec fn host(script: Script, step: Hearing) -> CharacterId? {

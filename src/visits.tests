@@ -1,5 +1,4 @@
 import ./parser
-import ./trails
 
 // Returns the passages on the grouped trail to the topic that's named "goal".
 fn trail(text: Str) -> List<Size> {

@@ -7,8 +7,9 @@ spec fn is_learned_at(progress: Progress, actions: Actions, topic: TopicId, step
     and actions.of_passage.get(lesson.passage) == actions.of_passage.get(step.passage)
 }
 
-// Each step comes after those where its topics are first learned, and after meeting its character.
-spec fn is_in_order(
+// `trails.is_in_order` asks for the very passages where topics are first learned and characters
+// first met. Here a step stands for all that's heard with it, and any meeting will do.
+spec fn works_when_merged(
   script: Script,
   progress: Progress,
   actions: Actions,
@@ -54,13 +55,13 @@ proof fn next_step_keeps_order(
   kept: [Hearing],
 ) {
   require rounds.is_earned(script, progress), actions.are_of(script)
-  require visits.is_in_order(script, progress, trail), 0 <= next < trail.size
-  require is_in_order(script, progress, actions, kept)
+  require trails.is_in_order(script, progress, trail), 0 <= next < trail.size
+  require works_when_merged(script, progress, actions, kept)
   require every step in trail[..next] {
     any each in kept {
       actions.of_passage[each.passage] == actions.of_passage[step.passage]
     }
   }
 
-  claim is_in_order(script, progress, actions, kept + [trail[next]])
+  claim works_when_merged(script, progress, actions, kept + [trail[next]])
 }
