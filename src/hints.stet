@@ -2,8 +2,10 @@
 part proofs/hints
 
 import ./actions { ActionId, Actions, are_heard_together }
+import ./repeats { is_learned_at, works_when_merged }
 import ./rounds { Hearing, Progress }
-import ./script { CharacterId, Highlight, PassageId, Script, TopicId, opening_scene }
+import ./script { Highlight, PassageId, Script, TopicId, opening_scene }
+import ./sources { are_sources }
 import ./trails { Goal }
 import ./visits
 
@@ -44,77 +46,6 @@ pub spec fn can_be_followed(script: Script, steps: [Step], goal: Goal) -> Bool {
   }
 }
 
-// Each highlight is of its topic, and in the passage where that topic is first learned.
-pub spec fn are_sources(
-  script: Script,
-  progress: Progress,
-  sources: Map<TopicId, Highlight>,
-) -> Bool {
-  every topic, highlight in sources {
-    highlight.topic == topic and is_source(script, progress, highlight)
-  }
-}
-
-pub spec fn is_source(script: Script, progress: Progress, highlight: Highlight) -> Bool {
-  highlight.topic < progress.lessons.size
-    and progress.lessons[highlight.topic] is some(lesson)
-    and lesson.passage < script.passages.size
-    and script.passages[lesson.passage].highlights.has(highlight)
-}
-
-// Returns the highlight that first teaches each known topic, by round and then by position.
-pub fn first_sources(script: Script, progress: Progress) -> Map<TopicId, Highlight> {
-  proved require rounds.is_earned(script, progress)
-  claim are_sources(script, progress, result)
-  claim every topic in 0..script.topics.size { result.has(topic) == progress.knows(topic) }
-
-  var teaching = List<Highlight>()
-  for id, passage in script.passages {
-    invariant every each in teaching { is_source(script, progress, each) }
-    invariant every topic, learned in progress.lessons {
-      if learned is some(lesson) and lesson.passage < id {
-        any each in teaching { each.topic == topic }
-      }
-    }
-
-    teaching += passage.highlights.filter(each => progress.lessons[each.topic]?.passage == id)
-  }
-
-  first_of_each_topic(
-    teaching.sorted_by(each => progress.lessons[each.topic]?.round else panic("it is known"))
-  )
-}
-
-pub fn first_of_each_topic(highlights: [Highlight]) -> Map<TopicId, Highlight> {
-  claim every topic, highlight in result { highlight.topic == topic and highlights.has(highlight) }
-  claim every highlight in highlights { result.has(highlight.topic) }
-
-  var first = Map<TopicId, Highlight>()
-  for highlight in highlights {
-    if not first.has(highlight.topic) { first[highlight.topic] = highlight }
-  }
-
-  first
-}
-
-// Returns the characters who can be met, by the round and then the line of their earliest meeting.
-pub fn in_meeting_order(progress: Progress) -> List<(CharacterId, Hearing)> {
-  claim every (character, first) in result {
-    character < progress.meetings.size and progress.meetings[character] == first
-  }
-
-  claim every character, meeting in progress.meetings {
-    if meeting is some(first) { result.has((character, first)) }
-  }
-
-  var met = List<(CharacterId, Hearing)>()
-  for character, meeting in progress.meetings {
-    if meeting is some(first) { met.push((character, first)) }
-  }
-
-  met.sorted_by(((_, first)) => (first.round, first.passage))
-}
-
 pub fn steps_to(
   script: Script,
   progress: Progress,
@@ -147,8 +78,8 @@ pub fn steps_to(
 
   by_round = trails.trail_to(script, progress, goal) else panic("the goal can be reached")
   grouped = visits.grouped(script, progress, by_round)
-  proof last_is_heard_alone(script, progress, actions, grouped)
-  trail = without_repeats(script, progress, actions, grouped)
+  proof repeats.last_is_heard_alone(script, progress, actions, grouped)
+  trail = repeats.without_repeats(script, progress, actions, grouped)
   useful = useful_topics(script, trail, goal)
   learned = by_action(script, progress, actions, sources, useful)
   steps = trail.map(step => Step {
@@ -165,68 +96,6 @@ pub fn steps_to(
 
   proof named_steps_can_be_followed(script, progress, actions, trail, steps, goal)
   steps
-}
-
-proof fn named_steps_can_be_followed(
-  script: Script,
-  progress: Progress,
-  actions: Actions,
-  trail: [Hearing],
-  steps: [Step],
-  goal: Goal,
-) {
-  require works_when_merged(script, progress, actions, trail)
-  require steps.size == trail.size, steps.last() is some(last) and last.reaches(script, goal)
-  require every at, step in steps {
-    step.passage == trail[at].passage
-      and every highlight in step.learned { is_said_in(script, step.passage, highlight) }
-  }
-
-  require every step in trail {
-    every need in script.passages[step.passage].needs {
-      every at, source in trail {
-        if is_learned_at(progress, actions, need, source) { steps[at].names(need) }
-      }
-    }
-  }
-
-  claim can_be_followed(script, steps, goal)
-}
-
-// Of the steps that are heard together, keeps the first.
-fn without_repeats(
-  script: Script,
-  progress: Progress,
-  actions: Actions,
-  trail: [Hearing],
-) -> List<Hearing> {
-  proved require rounds.is_earned(script, progress), actions.are_of(script)
-  proved require trails.is_in_order(script, progress, trail)
-  claim works_when_merged(script, progress, actions, result)
-  claim every at in 0..result.size { is_new_action(actions, result, at) }
-  claim result.first() == trail.first()
-  claim if is_new_action(actions, trail, trail.size - 1) { result.last() == trail.last() }
-  claim never panics
-
-  var kept = List<Hearing>(), taken = Set<ActionId>()
-  taken.reserve(trail.size)
-  for done, step in trail {
-    // Each step so far is stood for by one that's kept, so those can be taken in order.
-    invariant works_when_merged(script, progress, actions, kept)
-    invariant every each in kept { taken.has(actions.of_passage[each.passage]) }
-    invariant every each in trail[..done] { taken.has(actions.of_passage[each.passage]) }
-    invariant every action in taken {
-      any each in kept { actions.of_passage[each.passage] == action }
-    }
-
-    invariant every each in kept { trail[..done].has(each) }
-    invariant if is_new_action(actions, trail, done - 1) { kept.last() == trail[done - 1] }
-
-    proof next_step_keeps_order(script, progress, actions, trail, done, kept)
-    if taken.add(actions.of_passage[step.passage]) { kept.push(step) }
-  }
-
-  kept
 }
 
 // Returns the topics that the trail's steps need, in that order, and then the goal's.
@@ -271,31 +140,4 @@ fn by_action(
   }
 
   listed
-}
-
-spec fn are_said_in_actions(
-  script: Script,
-  actions: Actions,
-  listed: Map<ActionId, List<Highlight>>,
-) -> Bool {
-  actions.of_passage.size == script.passages.size and every action, highlights in listed {
-    every each in highlights {
-      any id, passage in script.passages {
-        actions.of_passage[id] == action and passage.highlights.has(each)
-      }
-    }
-  }
-}
-
-spec fn has_source_of(
-  progress: Progress,
-  actions: Actions,
-  listed: Map<ActionId, List<Highlight>>,
-  topic: TopicId,
-) -> Bool {
-  topic < progress.lessons.size
-    and progress.lessons[topic] is some(lesson)
-    and lesson.passage < actions.of_passage.size
-    and listed.get(actions.of_passage[lesson.passage]) is some(highlights)
-    and any each in highlights { each.topic == topic }
 }

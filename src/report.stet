@@ -6,6 +6,7 @@ import ./mentions { Mention }
 import ./parser { BrokenMark, Parsed }
 import ./rounds { Progress }
 import ./script { CharacterId, Highlight, Passage, Script, opening_scene, single_spaced, topic_key }
+import ./sources { first_of_each_topic, first_sources }
 import ./visible
 
 fn is_control(char: Char) -> Bool { char.is_unsafe_to_print() and visible.is_invisible(char) }
@@ -72,7 +73,7 @@ pub fn print_trails<E>(
   proved require rounds.is_prompt(script, progress), actions.are_of(script)
 
   instructions = describe_actions(script)
-  sources = hints.first_sources(script, progress)
+  sources = first_sources(script, progress)
   print("HINT TRAILS ({sources.size})")
   for topic, _ in sources {
     first = progress.lessons[topic] else panic("a topic with a source is known")
@@ -92,8 +93,8 @@ pub fn print_meeting_trails<E>(
   proved require rounds.is_prompt(script, progress), actions.are_of(script)
 
   instructions = describe_actions(script)
-  sources = hints.first_sources(script, progress)
-  met = hints.in_meeting_order(progress)
+  sources = first_sources(script, progress)
+  met = progress.in_meeting_order()
   print("MEETING TRAILS ({met.size})")
   for (character, first) in met {
     speaker = script.passages[first.passage].origin.speaker() else panic("it is a meeting")
@@ -140,8 +141,7 @@ fn describe_highlight(script: Script, highlight: Highlight) -> Text {
 }
 
 pub fn print_unreachable<E>(script: Script, progress: Progress, print: fn(Str) fails E) {
-  first_highlights =
-    hints.first_of_each_topic(script.passages.flat_map(passage => passage.highlights))
+  first_highlights = first_of_each_topic(script.passages.flat_map(passage => passage.highlights))
   first_meetings = first_meeting_lines(script)
   print("UNREACHABLE REPLIES ({progress.unheard_count()})")
   for id, passage in script.passages {

@@ -20,6 +20,24 @@ pub fn Progress.has_heard(self, passage: PassageId) -> Bool { @heard_in[passage]
 
 pub fn Progress.unheard_count(self) -> Int { @heard_in.count(round => round is none) }
 
+// Returns the characters who can be met, by the round and then the line of their earliest meeting.
+pub fn Progress.in_meeting_order(self) -> List<(CharacterId, Hearing)> {
+  claim every (character, first) in result {
+    character < @meetings.size and @meetings[character] == first
+  }
+
+  claim every character, meeting in @meetings {
+    if meeting is some(first) { result.has((character, first)) }
+  }
+
+  var met = List<(CharacterId, Hearing)>()
+  for character, meeting in @meetings {
+    if meeting is some(first) { met.push((character, first)) }
+  }
+
+  met.sorted_by(((_, first)) => (first.round, first.passage))
+}
+
 pub spec fn fits(script: Script, progress: Progress) -> Bool {
   progress.lessons.size == script.topics.size
     and progress.meetings.size == script.characters.size
