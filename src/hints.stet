@@ -1,11 +1,11 @@
 // Works out all that a printed trail says: which passages to hear, and what to pick up in each.
 part proofs/hints
 
-import ./actions { ActionId, Actions, are_heard_together }
+import ./actions { ActionId, are_heard_together }
+import ./playthrough { Playthrough }
 import ./repeats { is_learned_at, works_when_merged }
-import ./rounds { Hearing, Progress }
+import ./rounds { Hearing }
 import ./script { Highlight, PassageId, Script, TopicId, opening_scene }
-import ./sources { are_sources }
 import ./trails { Goal }
 import ./visits
 
@@ -46,55 +46,43 @@ pub spec fn can_be_followed(script: Script, steps: [Step], goal: Goal) -> Bool {
   }
 }
 
-pub fn steps_to(
-  script: Script,
-  progress: Progress,
-  actions: Actions,
-  sources: Map<TopicId, Highlight>,
-  goal: Goal,
-) -> List<Step> {
-  proved require rounds.is_earned(script, progress), are_sources(script, progress, sources)
-  proved require progress.heard_in[opening_scene] == 0
-  proved require rounds.is_prompt(script, progress), actions.are_of(script)
-  proved require goal.is_in(script), goal.first_reached(progress) is not none
-  proved require every topic in 0..script.topics.size {
-    sources.has(topic) == progress.knows(topic)
-  }
-
-  claim can_be_followed(script, result, goal)
+pub fn steps_to(played: Playthrough, goal: Goal) -> List<Step> {
+  proved require goal.is_in(played.script), goal.first_reached(played.progress) is not none
+  claim can_be_followed(played.script, result, goal)
   claim result.first()?.passage == opening_scene
 
   // The player is never told to ask the same question, or have the same meeting, twice.
   claim every at, step in result {
     every earlier in 0..at {
       not are_heard_together(
-        script.passages[result[earlier].passage],
-        script.passages[step.passage],
+        played.script.passages[result[earlier].passage],
+        played.script.passages[step.passage],
       )
     }
   }
 
   claim never panics
 
-  by_round = trails.trail_to(script, progress, goal) else panic("the goal can be reached")
-  grouped = visits.grouped(script, progress, by_round)
-  proof repeats.last_is_heard_alone(script, progress, actions, grouped)
-  trail = repeats.without_repeats(script, progress, actions, grouped)
+  script = played.script
+  by_round = trails.trail_to(script, played.progress, goal) else panic("the goal can be reached")
+  grouped = visits.grouped(script, played.progress, by_round)
+  proof last_is_heard_alone(played, grouped)
+  trail = repeats.without_repeats(played, grouped)
   useful = useful_topics(script, trail, goal)
-  learned = by_action(script, progress, actions, sources, useful)
+  learned = by_action(played, useful)
   steps = trail.map(step => Step {
     passage: step.passage,
-    learned: learned.get(actions.of_passage[step.passage]) else [],
+    learned: learned.get(played.actions.of_passage[step.passage]) else [],
   })
 
   // Each useful topic is named by the step where it's first learned.
   prove every at, step in trail {
     every topic in useful {
-      if is_learned_at(progress, actions, topic, step) { steps[at].names(topic) }
+      if is_learned_at(played, topic, step) { steps[at].names(topic) }
     }
   }
 
-  proof named_steps_can_be_followed(script, progress, actions, trail, steps, goal)
+  proof named_steps_can_be_followed(played, trail, steps, goal)
   steps
 }
 
@@ -117,26 +105,19 @@ fn useful_topics(script: Script, trail: [Hearing], goal: Goal) -> List<TopicId> 
 }
 
 // Lists these topics' sources under the actions that they're heard in.
-fn by_action(
-  script: Script,
-  progress: Progress,
-  actions: Actions,
-  sources: Map<TopicId, Highlight>,
-  topics: [TopicId],
-) -> Map<ActionId, List<Highlight>> {
-  proved require are_sources(script, progress, sources), actions.are_of(script)
-  proved require every topic in topics { sources.has(topic) }
-  claim are_said_in_actions(script, actions, result)
-  claim every topic in topics { has_source_of(progress, actions, result, topic) }
+fn by_action(played: Playthrough, topics: [TopicId]) -> Map<ActionId, List<Highlight>> {
+  proved require every topic in topics { played.sources.has(topic) }
+  claim are_said_in_actions(played, result)
+  claim every topic in topics { has_source_of(played, result, topic) }
 
   var listed = Map<ActionId, List<Highlight>>()
   for done, topic in topics {
-    invariant are_said_in_actions(script, actions, listed)
-    invariant every each in topics[..done] { has_source_of(progress, actions, listed, each) }
+    invariant are_said_in_actions(played, listed)
+    invariant every each in topics[..done] { has_source_of(played, listed, each) }
 
-    lesson = progress.lessons[topic] else panic("a trail's topics are known")
-    source = sources.get(topic) else panic("a known topic has a source")
-    listed.get_or_insert(actions.of_passage[lesson.passage], []).push(source)
+    lesson = played.progress.lessons[topic] else panic("a trail's topics are known")
+    source = played.sources.get(topic) else panic("a known topic has a source")
+    listed.get_or_insert(played.actions.of_passage[lesson.passage], []).push(source)
   }
 
   listed

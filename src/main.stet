@@ -2,8 +2,8 @@ import cli
 import io
 import printf
 import ./parser
+import ./playthrough { Playthrough }
 import ./report
-import ./rounds
 
 // Reads an adventure game's dialogue, and works out which conversations can ever be reached.
 //
@@ -30,13 +30,13 @@ fn main() -> u8 {
     return 2
   }
 
-  progress = rounds.play(parsed.script)
-  io.with_stdout(add => report.print_report(parsed, progress, line => {
+  played = Playthrough(parsed.script)
+  io.with_stdout(add => report.print_report(parsed, played, line => {
     add(printf.replace_control_chars(line))
     add("\n")
   })) catch e {
     return io.report(2, "keyword-trail: the report is incomplete: {e}")
   }
 
-  if progress.unheard_count() == 0 and parsed.broken_marks.is_empty() { 0 } else { 1 }
+  if played.progress.unheard_count() == 0 and parsed.broken_marks.is_empty() { 0 } else { 1 }
 }

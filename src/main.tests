@@ -2,7 +2,7 @@
 // each subject and uses the helpers here.
 import server/scenarios { CommandResult, run_command, write_file }
 import ./games { Game }
-import ./report { whole_report }
+import ./report { section, whole_report }
 
 const caleta: Str = embed "../examples/caleta.txt"
 
@@ -31,13 +31,6 @@ pub fn expect_refusal(script: Str, lines: [Int], message: Str) {
   with_tool(() => {
     expect run_command("-", input: script) == CommandResult { exit_code: 2, stderr }
   })
-}
-
-// Returns the lines under one of the report's titles.
-pub fn section(output: Str, title: Str) -> List<Text> {
-  found = output.split_text("\n\n").first_where(part => part.starts_with(title))
-    else panic("the report has every section")
-  found.lines()[1..].map(line => "{line}")
 }
 
 test "the whole report" with scenarios {
@@ -178,9 +171,9 @@ test "a game gets its whole report, and fails just if it has a fault" (seed: u64
       == CommandResult { exit_code: if is_sound { 0 } else { 1 }, stdout: whole }
   })
 
-  expect section(whole, "HINT TRAILS").count(line => not line.starts_with("    "))
+  expect section(whole, "HINT TRAILS")[1..].count(line => not line.starts_with("    "))
     == player.known.size
   expect whole.contains("MEETING TRAILS") == game.has_meetings()
-  expect section(whole, "BROKEN HIGHLIGHTS")
+  expect section(whole, "BROKEN HIGHLIGHTS")[1..]
     == game.complaints.map(each => "  line {each.line}, column {each.column}: {each.message}")
 }

@@ -1,8 +1,8 @@
 // Finds the mentions of a topic that the writers probably forgot to highlight.
 import unicode
-import ./actions { Actions }
 import ./parser { PlainText }
 import ./phrases { Phrases }
+import ./playthrough { Playthrough }
 import ./rounds { Progress }
 import ./script { Passage, PassageId, Script, TopicId, opening_scene, single_spaced }
 import ./visible
@@ -14,28 +14,23 @@ const min_wording_length = 5
 pub data Mention { topic: TopicId, passage: PassageId, line: Int, wording: Text }
 
 // Returns the mentions that a player might read without knowing their topic, in the script's order.
-pub fn find_forgotten(
-  script: Script,
-  plain_texts: [PlainText],
-  progress: Progress,
-  actions: Actions,
-) -> List<Mention> {
-  mentions = first_mentions(script, plain_texts)
+pub fn find_forgotten(played: Playthrough, plain_texts: [PlainText]) -> List<Mention> {
+  mentions = first_mentions(played.script, plain_texts)
   var forgotten = Set<Mention>()
   for topic, of_topic in mentions.group_by(mention => mention.topic) {
-    if actions.teaches(opening_scene, topic) { continue }
+    if played.actions.teaches(opening_scene, topic) { continue }
     suspects = of_topic.filter(
-      mention => not actions.teaches(mention.passage, topic)
-        and not script.passages[mention.passage].needs.has(topic)
+      mention => not played.actions.teaches(mention.passage, topic)
+        and not played.script.passages[mention.passage].needs.has(topic)
     )
-    if suspects.is_empty() or not progress.knows(topic) {
+    if suspects.is_empty() or not played.progress.knows(topic) {
       forgotten.extend(suspects)
       continue
     }
 
-    avoiding = rounds.play_without(script, actions.teachers_of(topic))
+    avoiding = rounds.play_without(played.script, played.actions.teachers_of(topic))
     for mention in suspects {
-      if not is_implied(script, script.passages[mention.passage], progress, avoiding) {
+      if not is_implied(played, played.script.passages[mention.passage], avoiding) {
         forgotten.add(mention)
       }
     }
@@ -46,9 +41,10 @@ pub fn find_forgotten(
 
 // If avoiding a topic costs the player another topic or a character that the passage needs, then
 // whoever hears the passage knows the avoided one too.
-fn is_implied(script: Script, passage: Passage, progress: Progress, avoiding: Progress) -> Bool {
+fn is_implied(played: Playthrough, passage: Passage, avoiding: Progress) -> Bool {
+  progress = played.progress
   if passage.needs.any(need => progress.knows(need) and not avoiding.knows(need)) { return true }
-  character = script.must_meet(passage) else return false
+  character = played.script.must_meet(passage) else return false
   progress.has_met(character) and not avoiding.has_met(character)
 }
 

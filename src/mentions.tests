@@ -1,15 +1,11 @@
 import ./games { Game, Scene, Word, invisible_chars }
-import ./report
+import ./report { section, whole_report }
 
 // Returns each forgotten mention as its line and its topic's name.
 fn forgotten(text: Str) -> List<Text> {
   parsed = parser.parse(text)
-  find_forgotten(
-    parsed.script,
-    parsed.plain_texts,
-    rounds.play(parsed.script),
-    Actions(parsed.script),
-  ).map(mention => "{mention.line} {parsed.script.topics[mention.topic].name}")
+  find_forgotten(Playthrough(parsed.script), parsed.plain_texts)
+    .map(mention => "{mention.line} {parsed.script.topics[mention.topic].name}")
 }
 
 test "a passage's first mention of each topic is reported" {
@@ -197,10 +193,5 @@ test "a mention is reported just if it can be read without its topic" (seed: u64
   }
 
   expected.insert(0, "PROBABLY FORGOTTEN HIGHLIGHTS ({expected.size})")
-  parsed = parser.parse(game.text)
-  progress = rounds.play(parsed.script)
-  found = find_forgotten(parsed.script, parsed.plain_texts, progress, Actions(parsed.script))
-  var lines = List<Text>()
-  report.print_mentions(parsed.script, progress, found, line => lines.push(line))
-  expect lines == expected
+  expect section(whole_report(game.text), "PROBABLY FORGOTTEN HIGHLIGHTS") == expected
 }

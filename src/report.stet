@@ -1,12 +1,12 @@
 // Words the findings for the writers. Each function passes whole lines to `print`.
 import unicode
-import ./actions { Actions }
-import ./hints { Step }
+import ./hints
 import ./mentions { Mention }
 import ./parser { BrokenMark, Parsed }
-import ./rounds { Progress }
-import ./script { CharacterId, Highlight, Passage, Script, opening_scene, single_spaced, topic_key }
-import ./sources { first_of_each_topic, first_sources }
+import ./playthrough { Playthrough }
+import ./script { CharacterId, Highlight, Passage, PassageId, Script, single_spaced, topic_key }
+import ./sources
+import ./trails { Goal }
 import ./visible
 
 fn is_control(char: Char) -> Bool { char.is_unsafe_to_print() and visible.is_invisible(char) }
@@ -39,76 +39,51 @@ fn as_shown(text: Str) -> Text {
   shown
 }
 
-pub fn print_report<E>(parsed: Parsed, progress: Progress, print: fn(Str) fails E) {
-  // The report is about the whole game, with nothing unearned and nothing left out.
-  proved require rounds.is_earned(parsed.script, progress)
-  proved require rounds.is_prompt(parsed.script, progress)
-  proved require rounds.is_finished(parsed.script, progress)
-  proved require progress.heard_in[opening_scene] == 0
+pub fn print_report<E>(parsed: Parsed, played: Playthrough, print: fn(Str) fails E) {
+  proved require identical(played.script, parsed.script)
 
-  actions = Actions(parsed.script)
-  print_trails(parsed.script, progress, actions, print)
+  print_trails(played, print)
   print("")
-  if parsed.script.has_meetings {
-    print_meeting_trails(parsed.script, progress, actions, print)
-    print("")
-  }
-
-  print_unreachable(parsed.script, progress, print)
+  print_unreachable(played, print)
   print("")
   print_broken_marks(parsed.broken_marks, print)
   print("")
-  forgotten = mentions.find_forgotten(parsed.script, parsed.plain_texts, progress, actions)
-  print_mentions(parsed.script, progress, forgotten, print)
+  print_mentions(played, mentions.find_forgotten(played, parsed.plain_texts), print)
 }
 
-// Lists the topics in the order that they're learned.
-pub fn print_trails<E>(
-  script: Script,
-  progress: Progress,
-  actions: Actions,
-  print: fn(Str) fails E,
-) {
-  proved require rounds.is_earned(script, progress), progress.heard_in[opening_scene] == 0
-  proved require rounds.is_prompt(script, progress), actions.are_of(script)
+// Lists the topics in the order that they're learned, and then the characters as they're met.
+fn print_trails<E>(played: Playthrough, print: fn(Str) fails E) {
+  instructions = describe_actions(played.script)
+  print("HINT TRAILS ({played.sources.size})")
+  for topic, _ in played.sources { print_trail(played, instructions, :learn(topic), print) }
+  if not played.script.has_meetings { return }
 
-  instructions = describe_actions(script)
-  sources = first_sources(script, progress)
-  print("HINT TRAILS ({sources.size})")
-  for topic, _ in sources {
-    first = progress.lessons[topic] else panic("a topic with a source is known")
-    print("  {as_shown(script.topics[topic].name)} (round {first.round})")
-    steps = hints.steps_to(script, progress, actions, sources, :learn(topic))
-    print_steps(script, instructions, steps, print)
-  }
-}
-
-pub fn print_meeting_trails<E>(
-  script: Script,
-  progress: Progress,
-  actions: Actions,
-  print: fn(Str) fails E,
-) {
-  proved require rounds.is_earned(script, progress), progress.heard_in[opening_scene] == 0
-  proved require rounds.is_prompt(script, progress), actions.are_of(script)
-
-  instructions = describe_actions(script)
-  sources = first_sources(script, progress)
-  met = progress.in_meeting_order()
+  met = played.progress.in_meeting_order()
+  print("")
   print("MEETING TRAILS ({met.size})")
-  for (character, first) in met {
-    speaker = script.passages[first.passage].origin.speaker() else panic("it is a meeting")
-    print("  {as_shown(speaker.name)} (round {first.round})")
-    steps = hints.steps_to(script, progress, actions, sources, :meet(character))
-    print_steps(script, instructions, steps, print)
-  }
+  for (character, _) in met { print_trail(played, instructions, :meet(character), print) }
 }
 
-fn print_steps<E>(script: Script, instructions: [Text], steps: [Step], print: fn(Str) fails E) {
-  for index, step in steps {
-    learned = step.learned.map(highlight => describe_highlight(script, highlight))
+fn print_trail<E>(played: Playthrough, instructions: [Text], goal: Goal, print: fn(Str) fails E) {
+  proved require goal.is_in(played.script), goal.first_reached(played.progress) is not none
+
+  first = goal.first_reached(played.progress) else panic("the goal can be reached")
+  print("  {describe_goal(played.script, goal, first.passage)} (round {first.round})")
+  for index, step in hints.steps_to(played, goal) {
+    learned = step.learned.map(highlight => describe_highlight(played.script, highlight))
     gain = if learned.is_empty() { "" } else { ": learn {learned.join(", ")}" }
     print("    {index + 1}. {instructions[step.passage]}{gain}")
+  }
+}
+
+// A character is spelled as in the heading of the passage where the goal is reached.
+fn describe_goal(script: Script, goal: Goal, reached_in: PassageId) -> Text {
+  match goal {
+    :learn(topic) => as_shown(script.topics[topic].name)
+    :meet(_) => {
+      speaker = script.passages[reached_in].origin.speaker() else panic("it is a meeting")
+      as_shown(speaker.name)
+    }
   }
 }
 
@@ -140,8 +115,11 @@ fn describe_highlight(script: Script, highlight: Highlight) -> Text {
   }
 }
 
-pub fn print_unreachable<E>(script: Script, progress: Progress, print: fn(Str) fails E) {
-  first_highlights = first_of_each_topic(script.passages.flat_map(passage => passage.highlights))
+fn print_unreachable<E>(played: Playthrough, print: fn(Str) fails E) {
+  script = played.script
+  progress = played.progress
+  first_highlights =
+    sources.first_of_each_topic(script.passages.flat_map(passage => passage.highlights))
   first_meetings = first_meeting_lines(script)
   print("UNREACHABLE REPLIES ({progress.unheard_count()})")
   for id, passage in script.passages {
@@ -182,29 +160,29 @@ fn first_meeting_lines(script: Script) -> Map<CharacterId, Int> {
   lines
 }
 
-pub fn print_broken_marks<E>(marks: [BrokenMark], print: fn(Str) fails E) {
+fn print_broken_marks<E>(marks: [BrokenMark], print: fn(Str) fails E) {
   print("BROKEN HIGHLIGHTS ({marks.size})")
   for mark in marks {
     print("  line {mark.line}, column {mark.column}: {mark.fault.message}")
   }
 }
 
-pub fn print_mentions<E>(
-  script: Script,
-  progress: Progress,
-  forgotten: [Mention],
-  print: fn(Str) fails E,
-) {
+fn print_mentions<E>(played: Playthrough, forgotten: [Mention], print: fn(Str) fails E) {
   print("PROBABLY FORGOTTEN HIGHLIGHTS ({forgotten.size})")
   for mention in forgotten {
-    name = script.topics[mention.topic].name
+    name = played.script.topics[mention.topic].name
     mark = if hides(mention.wording, name) {
       "[{as_written(mention.wording)}|{as_written(name)}]"
     } else {
       "[{as_written(mention.wording)}]"
     }
 
-    risk = if progress.knows(mention.topic) { "may not know it yet" } else { "never learns it" }
+    risk = if played.progress.knows(mention.topic) {
+      "may not know it yet"
+    } else {
+      "never learns it"
+    }
+
     print("  line {mention.line}: write {mark}? The player {risk}")
   }
 }

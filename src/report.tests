@@ -7,35 +7,17 @@ fn draw_game(seed: u64, is_errand: Bool, with_meetings: Bool) -> Game {
 pub fn whole_report(script: Str) -> Text {
   parsed = parser.parse(script)
   var whole = ""
-  print_report(parsed, rounds.play(parsed.script), line => whole.add("{line}\n"))
+  print_report(parsed, Playthrough(parsed.script), line => whole.add("{line}\n"))
   whole
 }
 
-fn trail_lines(game: Game) -> List<Text> {
-  parsed = parser.parse(game.text)
-  var lines = List<Text>()
-  print_trails(
-    parsed.script,
-    rounds.play(parsed.script),
-    Actions(parsed.script),
-    line => lines.push(line),
-  )
-  lines
+// Returns the lines of one section, starting with its title, or none at all if it's missing.
+pub fn section(report: Str, title: Str) -> List<Text> {
+  found = report.split_text("\n\n").first_where(part => part.starts_with(title)) else return []
+  found.lines().map(line => "{line}")
 }
 
-fn meeting_trail_lines(game: Game) -> List<Text> {
-  parsed = parser.parse(game.text)
-  var lines = List<Text>()
-  print_meeting_trails(
-    parsed.script,
-    rounds.play(parsed.script),
-    Actions(parsed.script),
-    line => lines.push(line),
-  )
-  lines
-}
-
-// The games' words have no other escape. main.tests tries the rest.
+// The games' words have no other escape. names.tests tries the rest.
 fn unescaped(text: Str) -> Text { text.replace(`\#`, "#") }
 fn Game.shown(self, topic: Word) -> Text { unescaped(@name(topic)) }
 
@@ -96,7 +78,7 @@ fn follow_trail(game: Game, lines: [Text], title: Str, is_done: fn(Player) -> Bo
 
 test "a new player can follow each printed trail to the letter" (seed: u64) {
   game = draw_game(seed, is_errand: each(false, true), with_meetings: each(false, true))
-  lines = trail_lines(game)
+  lines = section(whole_report(game.text), "HINT TRAILS")
   for word, round in game.play().known {
     title = "  {game.shown(word)} (round {round})"
     follow_trail(game, lines, title, player => player.known.has(word))
@@ -200,13 +182,13 @@ test "each trail takes the first source of each topic, and names only what it us
     expected += expected_steps(game, player, player.source(word), [word])
   }
 
-  expect trail_lines(game) == expected
+  expect section(whole_report(game.text), "HINT TRAILS") == expected
 }
 
 test "each character who can be met has a trail to their earliest meeting" (seed: u64) {
   game = draw_game(seed, is_errand: each(false, true), with_meetings: true)
   player = game.play()
-  lines = meeting_trail_lines(game)
+  lines = section(whole_report(game.text), "MEETING TRAILS")
   var expected: List<Text> = ["MEETING TRAILS ({player.met.size})"]
   for who, round in player.met {
     title = "  {player.meeting(who).spelled} (round {round})"
@@ -215,7 +197,7 @@ test "each character who can be met has a trail to their earliest meeting" (seed
     expected += expected_steps(game, player, player.meeting(who), [])
   }
 
-  expect lines == expected
+  expect lines == if game.has_meetings() { expected } else { [] }
 }
 
 test "the errands reach the hard cases of grouping" {
@@ -288,10 +270,7 @@ test "each unreachable reply is listed with all that it lacks" (seed: u64) {
     }
   }
 
-  parsed = parser.parse(game.text)
-  var lines = List<Text>()
-  print_unreachable(parsed.script, rounds.play(parsed.script), line => lines.push(line))
-  expect lines == expected
+  expect section(whole_report(game.text), "UNREACHABLE REPLIES") == expected
 }
 
 table Piece   | text: Str {
@@ -319,7 +298,7 @@ test "any jumble of marks is refused or gets a whole report" (pieces: List<Piece
   }
 
   var titles = 0
-  print_report(parsed, rounds.play(parsed.script), line => {
+  print_report(parsed, Playthrough(parsed.script), line => {
     if not line.is_empty() and not line.starts_with(" ") { titles += 1 }
   })
 

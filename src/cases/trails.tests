@@ -1,6 +1,7 @@
 // The order in which the command prints a trail's steps.
 import server/scenarios { run_command }
-import ../main { expect_only_trails, expect_report, section, with_tool }
+import ../main { expect_only_trails, expect_report, with_tool }
+import ../report { section }
 
 test "a trail finishes with one character before it meets the next" with scenarios {
   input = """
