@@ -223,7 +223,7 @@ The proofs rely on these small rules, which are only tested:
 - Whether a line is a reply's heading, a meeting's heading, a comment, dialogue or bad, and how a
   heading splits into a character and topics (`lines.classify`).
 - Which part of a line of dialogue could be a heading, and whether it has a `[` in a note
-  (`lines.heading_in` and `refusals.has_mark_in_note`).
+  (`lines.heading_in` and `lines.has_mark_in_note`).
 - How a highlight splits at `|`, and when it counts as blank or as having too many `|`
   (`dialogue.mark_at` and `Mark.fault`).
 - Which spellings are the same topic or character, and how spaces are tidied in a name or a wording

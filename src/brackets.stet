@@ -1,4 +1,5 @@
 // Pairs up the square brackets in one line of dialogue.
+import ./escapes
 
 // Each position is a byte offset in the line.
 pub data Pair { open: Size, close: Size }
@@ -81,7 +82,7 @@ pub fn pair_up(line: [u8]) -> Brackets {
       if stands_at(line, open, '[') and has_no_bracket(line, open + 1, at) { pending == open }
     }
 
-    if at > 0 and line[at - 1] == '\\' { continue }
+    if escapes.is_bracket_escaped(line, at) { continue }
     if byte == '[' {
       if pending is some(open) { found.unclosed.push(open) }
       pending = at

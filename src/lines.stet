@@ -1,5 +1,6 @@
 // Splits a script into headings, comments and lines of dialogue.
 import unicode
+import ./escapes
 import ./visible
 
 // A script with one of these faults is refused, since a guess could give a wrong trail.
@@ -64,21 +65,32 @@ fn seam_fault(char: Char) -> LineFault? {
 pub fn heading_in(dialogue: Str) -> Heading? {
   var start = 0
   for at, byte in dialogue.bytes {
-    if byte == '>' and visible.last_char(dialogue[..at]) != '\\' { start = at + 1 }
+    if byte == '>' and not escapes.is_sign_escaped(dialogue, at) { start = at + 1 }
   }
 
   read_heading(dialogue[start..]) catch _ { none }
 }
 
-// Returns the end of a line of dialogue from where a writer may have meant a note to start, which
-// is a `#` after whitespace. One that's before a digit is a number sign.
-pub fn note_in(dialogue: Str) -> Str? {
+// Only a whole line is a comment, so a note at the end of one is still dialogue. A `[` there would
+// teach a topic that the player never sees, or be reported as a broken highlight.
+pub fn has_mark_in_note(dialogue: Str) -> Bool {
+  start = note_start(dialogue) else return false
+  for at in start..dialogue.size {
+    if dialogue[at] == '[' and not escapes.is_bracket_escaped(dialogue, at) { return true }
+  }
+
+  false
+}
+
+// A writer may have meant a note to start at a `#` after whitespace. One that's before a digit is a
+// number sign.
+fn note_start(dialogue: Str) -> Size? {
   for at, byte in dialogue.bytes {
     if byte != '#' { continue }
     if visible.last_char(dialogue[..at]) is some(before)
         and before.is_space()
         and visible.first_char(dialogue[at + 1..]) is not some('0'..='9') {
-      return dialogue[at..]
+      return at
     }
   }
 

@@ -1,6 +1,7 @@
 // Finds phrases in text as whole words. It ignores case and spacing as a topic's name does, and
 // also whether there's a space beside punctuation.
 import unicode
+import ./escapes
 import ./script { TopicId, topic_key }
 import ./visible
 
@@ -29,7 +30,7 @@ fn tokenize(text: Str) -> List<Token> {
       first = none
     } else if first is some(start) and continues(start, char) {
       spans[spans.size - 1].1 = end
-    } else if first == '\\' and char is '#' | '>' {
+    } else if first == '\\' and escapes.is_sign(char) {
       spans[spans.size - 1].1 = end
       first = char
     } else {

@@ -11,7 +11,7 @@ pub data BadScript { lines: List<BadLine> }
 pub spec fn is_refused(all: [Line], line: Line) -> Bool {
   match line {
     :bad(_) => true
-    :dialogue(text) => has_mark_in_note(text)
+    :dialogue(text) => lines.has_mark_in_note(text)
       or (lines.heading_in(text) is some(heading) and faithful.has_names_of(all, heading))
     :heading(_) | :comment => false
   }
@@ -44,7 +44,7 @@ fn fault_of(line: Line, script: Script) -> LineFault? {
   match line {
     :bad(fault) => fault
     :dialogue(text) if is_lost_heading(text, script) => :lost_heading
-    :dialogue(text) if has_mark_in_note(text) => :mark_in_note
+    :dialogue(text) if lines.has_mark_in_note(text) => :mark_in_note
     :dialogue(_) | :heading(_) | :comment => none
   }
 }
@@ -54,9 +54,4 @@ fn is_lost_heading(text: Str, script: Script) -> Bool {
   heading = lines.heading_in(text) else return false
   script.find_character(heading.character) is not none
     and heading.names.all(name => script.find_topic(name) is not none)
-}
-
-fn has_mark_in_note(text: Str) -> Bool {
-  note = lines.note_in(text) else return false
-  note.count("[") > note.count(`\[`)
 }

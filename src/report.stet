@@ -1,5 +1,5 @@
 // Words the findings for the writers. Each function passes whole lines to `print`.
-import unicode
+import ./escapes
 import ./hints
 import ./mentions { Mention }
 import ./parser { BrokenMark, Parsed }
@@ -24,20 +24,7 @@ fn as_written(text: Str) -> Text {
 }
 
 // Returns it as the player sees it, which is also without the backslashes of its escapes.
-fn as_shown(text: Str) -> Text {
-  written = as_written(text)
-  if not written.has('\\') { return written }
-  var shown = ""
-  for (at, char) in unicode.char_indices(written) {
-    if char == '\\' and visible.first_char(written[at + 1..]) is some('#' | '>' | '[' | ']') {
-      continue
-    }
-
-    shown.push_char(char)
-  }
-
-  shown
-}
+fn as_shown(text: Str) -> Text { escapes.unescape_all(as_written(text)) }
 
 pub fn print_report<E>(parsed: Parsed, played: Playthrough, print: fn(Str) fails E) {
   proved require identical(played.script, parsed.script)

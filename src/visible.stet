@@ -1,6 +1,7 @@
 // Pasted text may hold characters that an editor doesn't show, such as a zero-width space or a soft
 // hyphen. A script means what its writers can see.
 import unicode
+import ./escapes
 
 // Whitespace isn't counted, since it separates words.
 pub fn is_invisible(char: Char) -> Bool {
@@ -30,5 +31,5 @@ pub fn as_read(text: Str) -> Text {
     if not is_invisible(char) { kept.push_char(char) }
   }
 
-  kept.replace(`\#`, "#").replace(`\>`, ">")
+  escapes.unescape_signs(kept)
 }
