@@ -227,7 +227,7 @@ The proofs rely on these small rules, which are only tested:
 - How a highlight splits at `|`, and when it counts as blank or as having too many `|`
   (`dialogue.mark_at` and `Mark.fault`).
 - Which spellings are the same topic or character, and how spaces are tidied in a name or a wording
-  (`script.topic_key` and `single_spaced`).
+  (`names.key_of` and `single_spaced`).
 - Which characters are invisible, and so ignored by the rules above (`visible`).
 
 Also only tested:

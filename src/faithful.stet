@@ -2,8 +2,9 @@
 import ./brackets { Pair, is_unclosed }
 import ./dialogue { Fault, Span, is_fault, is_highlight, mark_at, runs_from }
 import ./lines { Heading, Line }
+import ./names { is_same_name, is_single_spaced }
 import ./parser { BrokenMark, Parsed, PlainText }
-import ./script { Highlight, Passage, Script, is_same_name, is_single_spaced }
+import ./script { Highlight, Passage, Script }
 
 // A line belongs to the last heading up to it, or else to the opening scene.
 pub spec fn passage_on(lines: [Line], line: Int) -> Int {

@@ -32,6 +32,9 @@ fn main() -> u8 {
 
   played = Playthrough(parsed.script)
   io.with_stdout(add => report.print_report(parsed, played, line => {
+    // `names.as_written` has left out the control codes, but the private characters U+10FE80 to
+    // U+10FEFF count in a name and aren't safe to print either. This replaces those, and anything
+    // that a later change to the report lets through.
     add(printf.replace_control_chars(line))
     add("\n")
   })) catch e {

@@ -1,11 +1,11 @@
 // Finds the mentions of a topic that the writers probably forgot to highlight.
 import unicode
+import ./names { as_read, single_spaced }
 import ./parser { PlainText }
 import ./phrases { Phrases }
 import ./playthrough { Playthrough }
 import ./rounds { Progress }
-import ./script { Passage, PassageId, Script, TopicId, opening_scene, single_spaced }
-import ./visible
+import ./script { Passage, PassageId, Script, TopicId, opening_scene }
 
 // A shorter wording, such as "él", "ella" or "that", is too common to suggest the topic it once
 // hid.
@@ -74,7 +74,7 @@ fn phrases_of(script: Script) -> Phrases {
   for id, topic in script.topics { all.add_name(topic.name, id) }
   for passage in script.passages {
     for highlight in passage.highlights {
-      if unicode.grapheme_count(visible.as_read(highlight.wording)) >= min_wording_length {
+      if unicode.grapheme_count(as_read(highlight.wording)) >= min_wording_length {
         all.add_wording(highlight.wording, highlight.topic)
       }
     }

@@ -5,8 +5,9 @@ import ./brackets { Pair }
 import ./dialogue { Fault, MarkFault, Span, mark_at }
 import ./faithful
 import ./lines { Heading, Line }
+import ./names { single_spaced }
 import ./refusals { BadScript }
-import ./script { Highlight, Origin, PassageId, Script, Speaker, TopicId, single_spaced }
+import ./script { Highlight, Origin, PassageId, Script, Speaker, TopicId }
 
 // Lines and columns count from 1, and columns count characters.
 pub data BrokenMark { line: Int, column: Int, fault: MarkFault }

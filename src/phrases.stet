@@ -2,7 +2,8 @@
 // also whether there's a space beside punctuation.
 import unicode
 import ./escapes
-import ./script { TopicId, topic_key }
+import ./names { key_of }
+import ./script { TopicId }
 import ./visible
 
 // A word, or one punctuation character with its escape. Keeping punctuation stops a phrase from
@@ -39,7 +40,7 @@ fn tokenize(text: Str) -> List<Token> {
     }
   }
 
-  spans.map(((start, end)) => Token { key: topic_key(text[start..end]), start, end })
+  spans.map(((start, end)) => Token { key: key_of(text[start..end]), start, end })
 }
 
 // A trie whose edges are tokens. Its root is node 0.

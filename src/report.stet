@@ -1,30 +1,12 @@
 // Words the findings for the writers. Each function passes whole lines to `print`.
-import ./escapes
 import ./hints
 import ./mentions { Mention }
+import ./names { as_shown, as_written, key_of }
 import ./parser { BrokenMark, Parsed }
 import ./playthrough { Playthrough }
-import ./script { CharacterId, Highlight, Passage, PassageId, Script, single_spaced, topic_key }
+import ./script { CharacterId, Highlight, Passage, PassageId, Script }
 import ./sources
 import ./trails { Goal }
-import ./visible
-
-fn is_control(char: Char) -> Bool { char.is_unsafe_to_print() and visible.is_invisible(char) }
-
-// Returns a name or a wording without its control codes and direction marks. It keeps its escapes,
-// so it can be pasted into the script.
-fn as_written(text: Str) -> Text {
-  if not text.chars.any(is_control) { return text }
-  var kept = ""
-  for char in text.chars {
-    if not is_control(char) { kept.push_char(char) }
-  }
-
-  single_spaced(kept)
-}
-
-// Returns it as the player sees it, which is also without the backslashes of its escapes.
-fn as_shown(text: Str) -> Text { escapes.unescape_all(as_written(text)) }
 
 pub fn print_report<E>(parsed: Parsed, played: Playthrough, print: fn(Str) fails E) {
   proved require identical(played.script, parsed.script)
@@ -89,9 +71,7 @@ fn describe_action(script: Script, passage: Passage) -> Text {
   }
 }
 
-fn hides(wording: Str, name: Str) -> Bool {
-  wording != name and topic_key(wording) != topic_key(name)
-}
+fn hides(wording: Str, name: Str) -> Bool { wording != name and key_of(wording) != key_of(name) }
 
 fn describe_highlight(script: Script, highlight: Highlight) -> Text {
   name = script.topics[highlight.topic].name

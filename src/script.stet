@@ -1,6 +1,5 @@
 // A game's dialogue: what each passage needs the player to know, and what it teaches.
-import unicode
-import ./visible
+import ./names { key_of, single_spaced }
 
 pub type TopicId = Size      // A position in `Script.topics`.
 pub type CharacterId = Size  // A position in `Script.characters`.
@@ -93,35 +92,22 @@ pub fn Script.new() -> Script {
   Script { passages: [Passage { origin: :opening_scene, needs: [], highlights: [] }] }
 }
 
-pub fn single_spaced(text: Str) -> Text { unicode.words(text).join(" ") }
-
-pub spec fn is_single_spaced(spaced: Str, text: Str) -> Bool {
-  single_spaced(text) returns _ and single_spaced(text) == spaced
-}
-
-// Case and spacing don't matter in a topic's name. Accents do, since "papa" isn't "papá".
-pub fn topic_key(name: Str) -> Text { unicode.name_key(single_spaced(visible.as_read(name))) }
-
 pub spec fn Script.is_named(self, topic: Int, name: Str) -> Bool {
-  topic_key(name) returns _ and @topic_by_key.get(topic_key(name)) is some(found) and found == topic
+  key_of(name) returns _ and @topic_by_key.get(key_of(name)) is some(found) and found == topic
 }
 
 pub spec fn Script.is_called(self, character: Int, name: Str) -> Bool {
-  topic_key(name) returns _
-    and @character_by_key.get(topic_key(name)) is some(found)
+  key_of(name) returns _
+    and @character_by_key.get(key_of(name)) is some(found)
     and found == character
 }
 
-pub spec fn is_same_name(one: Str, other: Str) -> Bool {
-  topic_key(one) returns _ and topic_key(other) returns _ and topic_key(one) == topic_key(other)
-}
-
 pub spec fn Script.has_topic(self, name: Str) -> Bool {
-  topic_key(name) returns _ and @topic_by_key.has(topic_key(name))
+  key_of(name) returns _ and @topic_by_key.has(key_of(name))
 }
 
 pub spec fn Script.has_character(self, name: Str) -> Bool {
-  topic_key(name) returns _ and @character_by_key.has(topic_key(name))
+  key_of(name) returns _ and @character_by_key.has(key_of(name))
 }
 
 pub spec fn Script.keeps_names_of(self, earlier: Script) -> Bool {
@@ -137,10 +123,10 @@ pub spec fn Script.keeps_names_of(self, earlier: Script) -> Bool {
     }
 }
 
-pub fn Script.find_topic(self, name: Str) -> TopicId? { @topic_by_key.get(topic_key(name)) }
+pub fn Script.find_topic(self, name: Str) -> TopicId? { @topic_by_key.get(key_of(name)) }
 
 pub fn Script.find_character(self, name: Str) -> CharacterId? {
-  @character_by_key.get(topic_key(name))
+  @character_by_key.get(key_of(name))
 }
 
 // Returns the topic with this name, and adds it if it's new.
@@ -148,7 +134,7 @@ pub fn Script.topic_named(edit self, name: Str) -> TopicId {
   claim @is_named(result, name) and @keeps_names_of(old self)
   claim @passages == old @passages
 
-  key = topic_key(name)
+  key = key_of(name)
   if @topic_by_key.get(key) is some(topic) { return topic }
 
   @topic_by_key[key] = @topics.size
@@ -161,7 +147,7 @@ pub fn Script.character_called(edit self, name: Str) -> CharacterId {
   claim @is_called(result, name) and @keeps_names_of(old self)
   claim @passages == old @passages
 
-  key = topic_key(name)
+  key = key_of(name)
   if @character_by_key.get(key) is some(character) { return character }
 
   @character_by_key[key] = @characters.size

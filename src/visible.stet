@@ -1,7 +1,6 @@
 // Pasted text may hold characters that an editor doesn't show, such as a zero-width space or a soft
 // hyphen. A script means what its writers can see.
 import unicode
-import ./escapes
 
 // Whitespace isn't counted, since it separates words.
 pub fn is_invisible(char: Char) -> Bool {
@@ -21,15 +20,4 @@ pub fn first_char(text: Str) -> Char? { text.chars.first_where(char => not is_in
 pub fn last_char(text: Str) -> Char? {
   var shown = unicode.split_suffix_where(text, is_invisible).0
   shown.next_back()
-}
-
-// Returns the text without its invisible characters, and with `\#` and `\>` as `#` and `>`.
-// Brackets keep their backslash, since a name has only that way to write them.
-pub fn as_read(text: Str) -> Text {
-  var kept = ""
-  for char in text.chars {
-    if not is_invisible(char) { kept.push_char(char) }
-  }
-
-  escapes.unescape_signs(kept)
 }
