@@ -54,11 +54,9 @@ fn first_mentions(script: Script, plain_texts: [PlainText]) -> List<Mention> {
   var mentions = List<Mention>(), seen = Set<(PassageId, TopicId)>()
   for plain in plain_texts {
     for found in known_phrases.find_all(plain.text) {
-      spelled_as = if found.fits_other_names { script.find_topic(found.wording) } else { none }
-      topic = spelled_as else found.topic
-      if not seen.add((plain.passage, topic)) { continue }
+      if not seen.add((plain.passage, found.topic)) { continue }
       mentions.push(Mention {
-        topic,
+        topic: found.topic,
         passage: plain.passage,
         line: plain.line,
         wording: single_spaced(found.wording),
@@ -70,8 +68,7 @@ fn first_mentions(script: Script, plain_texts: [PlainText]) -> List<Mention> {
 }
 
 fn phrases_of(script: Script) -> Phrases {
-  var all = Phrases()
-  for id, topic in script.topics { all.add_name(topic.name, id) }
+  var all = Phrases(script)
   for passage in script.passages {
     for highlight in passage.highlights {
       if unicode.grapheme_count(as_read(highlight.wording)) >= min_wording_length {

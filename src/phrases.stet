@@ -1,9 +1,9 @@
-// Finds phrases in text as whole words. It ignores case and spacing as a topic's name does, and
-// also whether there's a space beside punctuation.
+// Finds phrases in text as whole words, and decides which topic each belongs to. It ignores case
+// and spacing as a topic's name does, and also whether there's a space beside punctuation.
 import unicode
 import ./escapes
 import ./names { key_of }
-import ./script { TopicId }
+import ./script { Script, TopicId }
 import ./visible
 
 // A word, or one punctuation character with its escape. Keeping punctuation stops a phrase from
@@ -44,33 +44,31 @@ fn tokenize(text: Str) -> List<Token> {
 }
 
 // A trie whose edges are tokens. Its root is node 0.
-pub type Phrases { nodes: List<Node> }
+pub type Phrases { script: read Script, nodes: List<Node> }
 
 type Node {
   children: Map<Text, Size> = Map(),
-  name: TopicId? = none,
-  has_other_names: Bool = false,
+  named: List<TopicId> = [],  // Names such as `Sr.Pérez` and `Sr. Pérez` have the same tokens.
   wording: TopicId? = none,
 }
 
-// Names such as `Sr.Pérez` and `Sr. Pérez` have the same tokens. A match has the first one's topic.
-pub data Match { topic: TopicId, wording: Text, fits_other_names: Bool = false }
+pub data Match { topic: TopicId, wording: Text }
 
-// A phrase whose last token is just before `end`.
-data Hit { topic: TopicId, end: Int, fits_other_names: Bool = false }
+// A phrase that leads to this node, and whose last token is just before `end`.
+data Hit { node: Size, end: Int }
 
-pub fn Phrases.new() -> Phrases { Phrases { nodes: [Node {}] } }
-
-// A phrase that's added twice keeps its first topic, but a name wins over a wording.
-pub fn Phrases.add_name(edit self, name: Str, topic: TopicId) {
-  node = @node_for(name)
-  if @nodes[node].name is none {
-    @nodes[node].name = topic
-  } else {
-    @nodes[node].has_other_names = true
+// Starts with the names of the script's topics.
+pub fn Phrases.new(script: Script) -> Phrases {
+  var all = Phrases { script, nodes: [Node {}] }
+  for id, topic in script.topics {
+    node = all.node_for(topic.name)
+    all.nodes[node].named.push(id)
   }
+
+  all
 }
 
+// A wording that's added twice keeps its first topic.
 pub fn Phrases.add_wording(edit self, wording: Str, topic: TopicId) {
   node = @node_for(wording)
   if @nodes[node].wording is none { @nodes[node].wording = topic }
@@ -96,17 +94,12 @@ pub fn Phrases.find_all(self, text: Str) -> List<Match> {
     (name, wording) = @longest_from(tokens, at)
     name_end = name?.end else 0
     if wording is some(hit) and hit.end > max(phrases_end, name_end) {
-      found.push(Match { topic: hit.topic, wording: text[token.start..tokens[hit.end - 1].end] })
+      found.push(@match_at(hit.node, text[token.start..tokens[hit.end - 1].end]))
       phrases_end = hit.end
     }
 
     if name is some(hit) and hit.end > names_end {
-      found.push(Match {
-        topic: hit.topic,
-        wording: text[token.start..tokens[hit.end - 1].end],
-        fits_other_names: hit.fits_other_names,
-      })
-
+      found.push(@match_at(hit.node, text[token.start..tokens[hit.end - 1].end]))
       names_end = hit.end
       phrases_end = max(phrases_end, hit.end)
     }
@@ -115,17 +108,26 @@ pub fn Phrases.find_all(self, text: Str) -> List<Match> {
   found
 }
 
+// The text belongs to the topic whose name it's spelled as, or else to the first name that it fits,
+// or else to the first such wording.
+fn Phrases.match_at(self, node: Size, text: Str) -> Match {
+  topic = match @nodes[node].named {
+    [] => @nodes[node].wording else panic("a hit is of a name or a wording")
+    [only] => only  // Looking up each match's spelling would slow a large script down.
+    [first, ..] => @script.find_topic(text) else first
+  }
+
+  Match { topic, wording: text }
+}
+
 // Returns the longest name and the longest wording that start at this token.
 fn Phrases.longest_from(self, tokens: [Token], start: Int) -> (Hit?, Hit?) {
   var node: Size = 0
   var name: Hit? = none, wording: Hit? = none
   for at in start..tokens.size {
     node = @nodes[node].children.get(tokens[at].key) else break
-    if @nodes[node].name is some(topic) {
-      name = Hit { topic, end: at + 1, fits_other_names: @nodes[node].has_other_names }
-    }
-
-    if @nodes[node].wording is some(topic) { wording = Hit { topic, end: at + 1 } }
+    if not @nodes[node].named.is_empty() { name = Hit { node, end: at + 1 } }
+    if @nodes[node].wording is not none { wording = Hit { node, end: at + 1 } }
   }
 
   (name, wording)

@@ -1,9 +1,10 @@
-// The wordings' topics are numbered after the names'.
+// A topic is numbered by its first place among the names, and the wordings' come after them.
 fn found(names: [Str], text: Str, wordings: [Str] = []) -> List<Text> {
-  var phrases = Phrases()
-  for topic, name in names { phrases.add_name(name, topic) }
+  var script = Script(), topics = List<TopicId>()
+  for name in names { topics.push(script.topic_named(name)) }
+  var phrases = Phrases(script)
   for index, wording in wordings { phrases.add_wording(wording, names.size + index) }
-  phrases.find_all(text).map(each => "{each.topic} {each.wording}")
+  phrases.find_all(text).map(each => "{topics.find(each.topic) else each.topic} {each.wording}")
 }
 
 test "only whole words match" {
@@ -24,7 +25,15 @@ test "punctuation has to match too" {
   expect found(["barco fantasma", "Sr. Pérez"], "Un barco. Fantasma, sr. pérez") == ["1 sr. pérez"]
 }
 
-test "a repeated phrase keeps its first topic" { expect found(["a", "A"], "a") == ["0 a"] }
+test "a repeated phrase keeps its first topic" {
+  expect found(["a", "A"], "a") == ["0 a"]
+  expect found([], "a", wordings: ["a", "A"]) == ["0 a"]
+}
+
+test "a match is of the name that it's spelled as, or else of the first that fits" {
+  expect found(["a.b", "a. b"], "A. B, a .b, a.b", wordings: ["a .b"])
+    == ["1 A. B", "0 a .b", "0 a.b"]
+}
 
 // With so few tokens, phrases often overlap or start alike.
 table Sample | text: Str {
