@@ -18,7 +18,9 @@ pub type Playthrough {
 
   claim @actions.are_of(@script)
   claim are_sources(@script, @progress, @sources)
-  claim every topic in 0..@script.topics.size { @sources.has(topic) == @progress.knows(topic) }
+  claim every topic in 0..@script.topics.size {
+    @sources.has(topic) == (@progress.lessons.get(topic) is some(some(_)))
+  }
 
 pub fn Playthrough.new(script: Script) -> Playthrough {
   claim identical(result.script, script)

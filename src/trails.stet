@@ -120,10 +120,12 @@ pub fn trail_to(script: Script, progress: Progress, goal: Goal) -> List<Hearing>
   }
 
   var steps = leading_to(script, progress, try goal.first_reached(progress))
+  spec leading = steps
   steps.push_unique(start)
   trail = steps.sorted_by(step => (step.round, step.passage))
 
   proof sorted_trail_works(script, progress, trail)
+  proof needed_steps_stay_needed(script, progress, leading, trail)
   trail
 }
 
@@ -140,6 +142,19 @@ proof fn sorted_trail_works(script: Script, progress: Progress, trail: [Hearing]
 
   claim every at, step in trail { is_supported(script, progress, step, trail[..at]) }
   claim works(script, trail)
+}
+
+// Without this, the proof that no step is a detour takes a long search.
+proof fn needed_steps_stay_needed(
+  script: Script,
+  progress: Progress,
+  steps: [Hearing],
+  trail: [Hearing],
+) {
+  require every step in steps { trail.has(step) }
+  claim every step in steps {
+    if is_needed(script, progress, step, steps) { is_needed(script, progress, step, trail) }
+  }
 }
 
 // Returns the goal and every step that it rests on, each once.
