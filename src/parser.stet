@@ -99,6 +99,7 @@ fn add_highlights(edit script: Script, pairs: [Pair], text: Str, line: Int) {
   claim adds_only_names_of(old script, script, :dialogue(text))
 
   for done, pair in pairs {
+    // Each pair so far has become one highlight, in order.
     invariant adds_highlights(old script, script, pairs[..done], text, line)
     invariant adds_only_names_of(old script, script, :dialogue(text))
 
